@@ -5,8 +5,12 @@ import json { Json }
 import keys
 import sql { Row }
 import server/auth
+import server/db { Tx }
 import server/http
+import server/row
+import server/row_ids { Id }
 import server/tables
+import server/verbs
 
 // ## Callers
 
@@ -17,6 +21,25 @@ pub Role is Row
 
 // A member of the carrier's billing staff.
 pub type Staff = http.Staff<Text>
+
+// Anyone who's signed in. Staff see every account's rows, and a holder only those of its own.
+pub check Viewer { only_account: AccountId? }
+
+pub Viewer is verbs.Caller<Text> {
+  checks = ["own account"]
+  may_write = false
+  fn admit(take by: http.SignedIn<Text>, _given: (), edit tx: Tx) -> Viewer {
+    Viewer { only_account: signed_in_user(by, edit tx).account_id }
+  }
+}
+
+// A constraint sees to it that only staff have no account.
+data SignedInUser is Row { id: Int, account_id: AccountId? }
+
+fn signed_in_user(caller: http.SignedIn<Text>, edit tx: Tx) -> SignedInUser {
+  id = caller.id.to_int() else panic("sign_in names each user by a number")
+  row.required(tx.find<SignedInUser>(Users.rows(), id))
+}
 
 // The first migration adds this user, who is staff.
 const admin_id: Str = "1"
@@ -45,3 +68,21 @@ pub type Users {}
 Users is tables.Shared { name = "app_user" }
 
 pub fn users(_: Staff) -> sql.Writable<Users, sql.Everyone> { Users.rows() }
+
+// ## Accounts
+
+pub type Accounts {}
+Accounts is tables.Shared { name = "account" }
+pub type AccountId = Id<Accounts>
+
+pub Accounts is row_ids.Table {
+  Key = Int
+  fn column() -> row_ids.Column { Accounts.whole().ids_in("id") }
+}
+
+pub fn accounts(_: Staff) -> sql.Writable<Accounts, sql.Everyone> { Accounts.rows() }
+
+pub fn Viewer.accounts(self) -> sql.Rows<Accounts> {
+  rows = Accounts.rows().read_only()
+  if @only_account is some(id) { rows.where("id = {id}") } else { rows }
+}

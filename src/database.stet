@@ -24,5 +24,17 @@ pub Migrations is db.Schema {
         insert into app_user (name, role) values ('admin', 'staff')
         """,
     ),
+    db.step(
+      "create_account",
+      """
+        create table account (
+          id bigserial primary key,
+          name text not null,
+          refusal_days integer not null check (refusal_days > 0));
+        alter table app_user
+          add column account_id bigint references account,
+          add check ((role = 'holder') = (account_id is not null))
+        """,
+    ),
   ]
 }

@@ -10,10 +10,12 @@ import server/db { Db }
 import server/http
 import ./access { Role }
 import ./database
+import ./accounts
 import ./users
 
 fn add_routes(edit router: http.Router<Text>) {
   users.add_routes(edit router)
+  accounts.add_routes(edit router)
   router.health("/healthz", () => true)
 }
 

@@ -1,5 +1,6 @@
 // Helpers for scenes, which run the real server beside an empty database, on a simulated network
 // and clock.
+import json
 import keys { FakeKeys }
 import server/db { Schema }
 import server/scenarios { TestClient, as_user }
@@ -21,3 +22,12 @@ pub fn with_token(name: Str, token: Str) -> TestClient {
 }
 
 pub fn staff() -> TestClient { with_token("admin", admin_token) }
+
+pub data Customer { id: Int, holder: TestClient }
+
+pub fn open_account(name: Str) -> Customer {
+  named = json.object().put("name", name).finish()
+  id = staff().post("/accounts", named).int_at("id")
+  token = staff().post("/accounts/{id}/holders", named).text_at("token")
+  Customer { id, holder: with_token(name, token) }
+}

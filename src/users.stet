@@ -1,24 +1,58 @@
 // The people who may call the service, and their tokens.
 import json { Json }
+import sql { Row }
 import server/auth
-import server/db { Tx }
+import server/db { Page, Tx }
 import server/http
 import server/row
 import server/verbs { Verbs }
-import ./access { Staff }
+import ./access { AccountId, Role, Staff }
+import ./accounts
+import ./inputs { Name, Paging }
 
-pub fn add_routes(edit router: http.Router<Text>) { router.change("POST /staff", add_staff) }
-
-pub type Name = Text where 1 <= it.char_count() <= 200
+pub fn add_routes(edit router: http.Router<Text>) {
+  router.change("POST /staff", add_staff)
+  router.change("POST /accounts/:id/holders", add_holder)
+  router.query("GET /users", list_users)
+  router.change("DELETE /users/:id/token", revoke_token)
+}
 
 data NewUser is Json { name: Name }
 
 fn add_staff(staff: Staff, edit tx: Tx, new: NewUser) -> http.Response {
+  add_user(staff, edit tx, new.name, :staff, none)
+}
+
+fn add_holder(staff: Staff, edit tx: Tx, id: AccountId, new: NewUser) -> http.Response {
+  account = accounts.find(staff, edit tx, id)
+  add_user(staff, edit tx, new.name, :holder, account.id)
+}
+
+fn add_user(
+  staff: Staff,
+  edit tx: Tx,
+  name: Str,
+  role: Role,
+  account_id: AccountId?,
+) -> http.Response {
   token = auth.new_token()
   id = row.required(tx.execute_one<Int>("""
-    insert into {access.users(staff)} (name, role, token_hash)
-    values ({new.name}, 'staff', {token.hash}) returning id
+    insert into {access.users(staff)} (name, role, account_id, token_hash)
+    values ({name}, {role}, {account_id}, {token.hash}) returning id
     """))
 
   http.json(201, json.object().put("id", id).finish()).with_token("token", token)
+}
+
+data User is Json, Row { id: Int, name: Text, role: Role, account_id: AccountId? }
+
+fn list_users(staff: Staff, edit tx: Tx, paging: Paging) -> Page<User> {
+  tx.page<User>(access.users(staff), "id", paging.page())
+}
+
+// The user stays, since records say who made them.
+fn revoke_token(staff: Staff, edit tx: Tx, id: Int) {
+  tx.must_change(
+    "update {access.users(staff)} set token_hash = null where id = {id} and token_hash is not null"
+  )
 }

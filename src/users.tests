@@ -1,9 +1,9 @@
-import keys
+import keys { KeyChecks }
 import server/scenarios { anonymous }
-import ./scene { staff, with_server, with_token }
+import ./scene { open_account, staff, with_server, with_token }
 
 with scenarios
-with Keys, keys.KeyChecks = scene.fake_keys()
+with Keys, KeyChecks = scene.fake_keys()
 
 test "staff add more staff, and strangers can't" {
   with_server(() => {
@@ -11,5 +11,17 @@ test "staff add more staff, and strangers can't" {
     expect clerk.post("/staff", `{"name":"Another"}`).status() == 201
     expect anonymous().post("/staff", `{"name":"Eve"}`).status() == 401
     expect with_token("eve", "a guess at a token").post("/staff", `{"name":"Eve"}`).status() == 401
+  })
+}
+
+test "a holder can't add users, and is shut out once its token is revoked" {
+  with_server(() => {
+    ann = open_account("ann")
+    expect ann.holder.post("/staff", `{"name":"Eve"}`).status() == 403
+    expect ann.holder.post("/accounts/{ann.id}/holders", `{"name":"Eve"}`).status() == 403
+
+    user_id = staff().get("/users").int_at("items.1.id")
+    expect staff().delete("/users/{user_id}/token").status() == 204
+    expect ann.holder.get("/accounts").status() == 401
   })
 }

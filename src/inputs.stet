@@ -1,0 +1,7 @@
+// What several routes read from a request.
+import server/owned
+
+// A list's `after` and `limit`, from the query string.
+pub type Paging = owned.Wanted<100>
+
+pub type Name = Text where 1 <= it.char_count() <= 200
