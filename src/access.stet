@@ -86,3 +86,15 @@ pub fn Viewer.accounts(self) -> sql.Rows<Accounts> {
   rows = Accounts.rows().read_only()
   if @only_account is some(id) { rows.where("id = {id}") } else { rows }
 }
+
+// ## Contracts
+
+pub type Contracts {}
+Contracts is tables.Shared { name = "contract" }
+
+pub fn contracts(_: Staff) -> sql.Writable<Contracts, sql.Everyone> { Contracts.rows() }
+
+pub fn Viewer.contracts(self) -> sql.Rows<Contracts> {
+  rows = Contracts.rows().read_only()
+  if @only_account is some(id) { rows.where("account_id = {id}") } else { rows }
+}

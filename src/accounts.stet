@@ -7,7 +7,9 @@ import server/http { Created }
 import server/row
 import server/verbs { Verbs }
 import ./access { AccountId, Staff, Viewer }
+import ./contracts
 import ./inputs { Name, Paging }
+import ./pricing { Rates }
 
 pub fn add_routes(edit router: http.Router<Text>) {
   router.change("POST /accounts", add_account)
@@ -23,7 +25,7 @@ pub fn find(staff: Staff, edit tx: Tx, id: AccountId) -> Account {
 }
 
 type RefusalDays = Int where 1 <= it <= 3650
-data NewAccount is Json { name: Name, refusal_days: RefusalDays = 30 }
+data NewAccount is Json { name: Name, rates: Rates, refusal_days: RefusalDays = 30 }
 
 fn add_account(staff: Staff, edit tx: Tx, new: NewAccount) -> Created<Account> {
   account = row.required(tx.execute_one<Account>("""
@@ -31,6 +33,7 @@ fn add_account(staff: Staff, edit tx: Tx, new: NewAccount) -> Created<Account> {
     values ({new.name}, {new.refusal_days}) returning *
     """))
 
+  _ = contracts.add(staff, edit tx, account.id, none, new.rates)
   Created(account)
 }
 

@@ -36,5 +36,21 @@ pub Migrations is db.Schema {
           add check ((role = 'holder') = (account_id is not null))
         """,
     ),
+    db.step(
+      "create_contract",
+      """
+        create table contract (
+          id bigserial primary key,
+          account_id bigint not null references account,
+          starts_at timestamptz,
+          transport_base numeric(16, 2) not null,
+          transport_per_kg numeric(16, 2) not null,
+          dangerous_goods numeric(16, 2) not null,
+          dry_ice numeric(16, 2) not null,
+          oversize numeric(16, 2) not null,
+          saturday_delivery numeric(16, 2) not null,
+          unique (account_id, id))
+        """,
+    ),
   ]
 }

@@ -3,10 +3,11 @@
 import json
 import keys { FakeKeys }
 import server/db { Schema }
-import server/scenarios { TestClient, as_user }
+import server/scenarios { Reply, TestClient, as_user }
 import server/test_db
 import ./database
 import ./main
+import ./pricing { Money, Rates }
 
 const admin_token: Str = "the admin's token for tests"
 
@@ -25,9 +26,28 @@ pub fn staff() -> TestClient { with_token("admin", admin_token) }
 
 pub data Customer { id: Int, holder: TestClient }
 
-pub fn open_account(name: Str) -> Customer {
+// Transport costs `base` and 1.00 a kilogram. Dry ice costs a tenth of `base`.
+fn rates(base: Int) -> Rates {
+  Rates {
+    transport_base: Money.units(base * 100),
+    transport_per_kg: 1.00,
+    dangerous_goods: 40.00,
+    dry_ice: Money.units(base * 10),
+    oversize: 30.00,
+    saturday_delivery: 16.00,
+  }
+}
+
+pub fn open_account(name: Str, base: Int = 10, refusal_days: Int? = none) -> Customer {
   named = json.object().put("name", name).finish()
-  id = staff().post("/accounts", named).int_at("id")
+  var terms = json.object().put("name", name).put("rates", rates(base))
+  if refusal_days is some(days) { terms = terms.put("refusal_days", days) }
+  id = staff().post("/accounts", terms.finish()).int_at("id")
   token = staff().post("/accounts/{id}/holders", named).text_at("token")
   Customer { id, holder: with_token(name, token) }
+}
+
+pub fn change_rates(customer: Customer, base: Int, starts_at: Moment? = none) -> Reply {
+  body = json.object().put("starts_at", starts_at).put("rates", rates(base))
+  staff().post("/accounts/{customer.id}/contracts", body.finish())
 }
