@@ -1,6 +1,7 @@
 // Who is calling, and which rows they may reach. A statement takes each table from one of these
 // functions, so a handler can't forget whose rows they are.
 
+import error
 import json { Json }
 import keys
 import sql { Row }
@@ -30,6 +31,18 @@ pub Viewer is verbs.Caller<Text> {
   may_write = false
   fn admit(take by: http.SignedIn<Text>, _given: (), edit tx: Tx) -> Viewer {
     Viewer { only_account: signed_in_user(by, edit tx).account_id }
+  }
+}
+
+// Someone who acts for a customer's account. Staff can't act in a customer's name.
+pub check Holder { pub user_id: Int, pub account_id: AccountId }
+
+pub Holder is verbs.Caller<Text> {
+  checks = ["holder"]
+  fn admit(take by: http.SignedIn<Text>, _given: (), edit tx: Tx) -> Holder {
+    user = signed_in_user(by, edit tx)
+    account_id = user.account_id else fail error.forbidden("only an account's holder can do that")
+    Holder { user_id: user.id, account_id }
   }
 }
 
@@ -87,6 +100,11 @@ pub fn Viewer.accounts(self) -> sql.Rows<Accounts> {
   if @only_account is some(id) { rows.where("id = {id}") } else { rows }
 }
 
+// Account numbers aren't secret, since customers give them to each other for waybills.
+pub fn has_account(edit tx: Tx, id: AccountId) -> Bool {
+  tx.one<Int>("select id from {Accounts.rows()} where id = {id}") is not none
+}
+
 // ## Contracts
 
 pub type Contracts {}
@@ -96,5 +114,19 @@ pub fn contracts(_: Staff) -> sql.Writable<Contracts, sql.Everyone> { Contracts.
 
 pub fn Viewer.contracts(self) -> sql.Rows<Contracts> {
   rows = Contracts.rows().read_only()
+  if @only_account is some(id) { rows.where("account_id = {id}") } else { rows }
+}
+
+// ## Standing authorizations
+
+pub type Authorizations {}
+Authorizations is tables.Shared { name = "standing_authorization" }
+
+pub fn Holder.authorizations(self) -> sql.Writable<Authorizations, sql.Everyone> {
+  Authorizations.rows().restrict_to("account_id = {@account_id}")
+}
+
+pub fn Viewer.authorizations(self) -> sql.Rows<Authorizations> {
+  rows = Authorizations.rows().read_only()
   if @only_account is some(id) { rows.where("account_id = {id}") } else { rows }
 }

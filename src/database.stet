@@ -52,5 +52,21 @@ pub Migrations is db.Schema {
           unique (account_id, id))
         """,
     ),
+    db.step(
+      "create_authorization",
+      """
+        create table standing_authorization (
+          id bigserial primary key,
+          account_id bigint not null references account,
+          kind text not null,
+          sender_id bigint references account,
+          granted_at timestamptz not null,
+          granted_by bigint not null references app_user,
+          revoked_at timestamptz,
+          unique (account_id, id));
+        create index on standing_authorization (account_id, granted_at);
+        create index on standing_authorization (account_id, kind, sender_id)
+        """,
+    ),
   ]
 }

@@ -10,6 +10,7 @@ import server/db { Db }
 import server/http
 import ./access { Role }
 import ./database
+import ./authorizations
 import ./contracts
 import ./accounts
 import ./users
@@ -18,6 +19,7 @@ fn add_routes(edit router: http.Router<Text>) {
   users.add_routes(edit router)
   accounts.add_routes(edit router)
   contracts.add_routes(edit router)
+  authorizations.add_routes(edit router)
   router.health("/healthz", () => true)
 }
 

@@ -2,12 +2,13 @@
 // and clock.
 import json
 import keys { FakeKeys }
+import sql
 import server/db { Schema }
 import server/scenarios { Reply, TestClient, as_user }
 import server/test_db
 import ./database
 import ./main
-import ./pricing { Money, Rates }
+import ./pricing { Kind, Money, Rates }
 
 const admin_token: Str = "the admin's token for tests"
 
@@ -17,6 +18,13 @@ pub fn fake_keys() -> FakeKeys {
 }
 
 pub fn with_server(scene: fn()) { test_db.run(main.main, database.Migrations.steps, scene) }
+
+// Writes to the database behind the server's back.
+pub fn execute(statement: Sql) {
+  with db.Pool = db.new_pool(), db.Db = test_db.of_scene() {
+    db.transaction(tx => tx.execute(db.unchecked(statement)))
+  }
+}
 
 pub fn with_token(name: Str, token: Str) -> TestClient {
   as_user(name).with_header("authorization", "Bearer {token}")
@@ -50,4 +58,9 @@ pub fn open_account(name: Str, base: Int = 10, refusal_days: Int? = none) -> Cus
 pub fn change_rates(customer: Customer, base: Int, starts_at: Moment? = none) -> Reply {
   body = json.object().put("starts_at", starts_at).put("rates", rates(base))
   staff().post("/accounts/{customer.id}/contracts", body.finish())
+}
+
+pub fn authorize(customer: Customer, kind: Kind, sender_id: Int? = none) -> Int {
+  body = json.object().put("kind", kind).put("sender_id", sender_id)
+  customer.holder.post("/authorizations", body.finish()).int_at("id")
 }

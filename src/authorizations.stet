@@ -1,0 +1,72 @@
+// Standing authorizations, by which a holder agrees ahead of time to pay one kind of charge.
+import error
+import json { Json }
+import sql { Row }
+import server/db { Page, Tx }
+import server/http { Created }
+import server/row
+import server/verbs { Verbs }
+import ./access { AccountId, Holder, Viewer }
+import ./inputs { OfAccount, Paging }
+import ./pricing { Kind }
+
+pub fn add_routes(edit router: http.Router<Text>) {
+  router.change("POST /authorizations", grant)
+  router.change("DELETE /authorizations/:id", revoke)
+  router.query("GET /authorizations", list_authorizations)
+}
+
+data Authorization is Json, Row {
+  id: Int,
+  account_id: AccountId,
+  kind: Kind,
+  sender_id: AccountId?,  // With none, it's for every sender's parcels.
+  granted_at: Moment,
+  granted_by: Int,
+  revoked_at: Moment?,
+}
+
+// `sender_id` may be null but not missing, so that nobody authorizes every sender by oversight.
+data NewAuthorization is Json { kind: Kind, sender_id: AccountId?? }
+
+// These are the only rows that a customer can add at will, and they're kept for good.
+const max_grants_a_day = 10_000
+
+fn grant(holder: Holder, edit tx: Tx, new: NewAuthorization) -> Created<Authorization> {
+  sender_id = error.check_field("sender_id", new.sender_id, "is needed, and is null for any sender")
+  if sender_id is some(id) and not access.has_account(edit tx, id) {
+    fail error.not_found("there's no account {id.value}")
+  }
+
+  now = Clock.now()
+  recent = row.required(
+    tx.one<Int>("select count(*) from {holder.authorizations()} where granted_at > {now - 24h}")
+  )
+  if recent >= max_grants_a_day {
+    fail error.new(429, "an account can grant {max_grants_a_day} a day", code: "quota")
+  }
+
+  Created(row.required(tx.execute_one<Authorization>("""
+    insert into {holder.authorizations()} (account_id, kind, sender_id, granted_at, granted_by)
+    values ({holder.account_id}, {new.kind}, {sender_id}, {now}, {holder.user_id}) returning *
+    """)))
+}
+
+// The row stays, since it still covers the parcels that were shipped while it stood.
+fn revoke(holder: Holder, edit tx: Tx, id: Int) {
+  tx.must_change("""
+    update {holder.authorizations()} set revoked_at = coalesce(revoked_at, {Clock.now()})
+    where id = {id}
+    """)
+}
+
+fn list_authorizations(
+  viewer: Viewer,
+  edit tx: Tx,
+  filter: OfAccount,
+  paging: Paging,
+) -> Page<Authorization> {
+  var rows = viewer.authorizations()
+  if filter.account_id is some(id) { rows = rows.where("account_id = {id}") }
+  tx.page<Authorization>(rows, "id", paging.page())
+}
