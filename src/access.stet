@@ -130,3 +130,16 @@ pub fn Viewer.authorizations(self) -> sql.Rows<Authorizations> {
   rows = Authorizations.rows().read_only()
   if @only_account is some(id) { rows.where("account_id = {id}") } else { rows }
 }
+
+// ## Shipments
+
+pub type Shipments {}
+Shipments is tables.Shared { name = "shipment" }
+pub type ShipmentId = Id<Shipments>
+
+pub Shipments is row_ids.Table {
+  Key = Int
+  fn column() -> row_ids.Column { Shipments.whole().ids_in("id") }
+}
+
+pub fn shipments(_: Staff) -> sql.Writable<Shipments, sql.Everyone> { Shipments.rows() }

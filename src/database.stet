@@ -68,5 +68,20 @@ pub Migrations is db.Schema {
         create index on standing_authorization (account_id, kind, sender_id)
         """,
     ),
+    db.step(
+      "create_shipment",
+      """
+        create table shipment (
+          id bigserial primary key,
+          tracking_number text not null unique,
+          sender_id bigint not null references account,
+          receiver_id bigint references account,
+          transport_payer_id bigint not null references account,
+          duty_payer_id bigint not null references account,
+          handling_payer_id bigint not null references account,
+          weight_grams integer not null,
+          shipped_at timestamptz not null)
+        """,
+    ),
   ]
 }

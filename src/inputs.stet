@@ -9,3 +9,10 @@ pub type Paging = owned.Wanted<100>
 pub data OfAccount is http.Query { account_id: AccountId? }
 
 pub type Name = Text where 1 <= it.char_count() <= 200
+
+// A tracking number or a customs entry. Each has one spelling, so that a unique key stops a repeat.
+pub type Reference = Text where is_reference(it), "must be 1 to 40 capital letters and digits"
+
+fn is_reference(text: Str) -> Bool {
+  1 <= text.size <= 40 and text.bytes.all(byte => byte is 'A'..='Z' | '0'..='9')
+}

@@ -1,0 +1,42 @@
+import keys { KeyChecks }
+import server/scenarios { Reply }
+import ./scene { open_account, staff, with_server }
+
+with scenarios
+with Keys, KeyChecks = scene.fake_keys()
+
+// The sender is the first account that was opened.
+fn post_waybill(fields: Str) -> Reply {
+  staff().post("/shipments", `{"sender_id":1,"weight_grams":900,` + fields + "\}")
+}
+
+test "the sender is billed for whatever the waybill names nobody for" {
+  with_server(() => {
+    _ = (open_account("ann"), open_account("bo"))
+    added = post_waybill(`"tracking_number":"A1","bill_to":{"duty":2}`)
+    expect added.json_at("bill_to") == `{"transport":1,"duty":2,"handling":1}`
+    expect staff().get("/shipments?tracking_number=A1").json_at("items.0") == added.body
+    expect staff().get("/shipments?tracking_number=A2").int_at("items.size") == 0
+  })
+}
+
+test "a parcel is recorded once, however it's spelled" {
+  with_server(() => {
+    _ = open_account("ann")
+    expect post_waybill(`"tracking_number":"A1"`).status() == 201
+    expect post_waybill(`"tracking_number":"A1"`).text_at("code") == "duplicate_shipment"
+    for other in [`"a1"`, `"A-1"`, `"A1 "`, `""`] {
+      expect post_waybill(`"tracking_number":` + other).status() == 400
+    }
+  })
+}
+
+test "a waybill can't name an unknown account, or a time to come" {
+  with_server(() => {
+    _ = open_account("ann")
+    expect post_waybill(`"tracking_number":"A1","receiver_id":9`).status() == 404
+    expect post_waybill(`"tracking_number":"A1","bill_to":{"handling":9}`).status() == 404
+    future = post_waybill(`"tracking_number":"A1","shipped_at":"9999-01-01T00:00:00Z"`)
+    expect future.text_at("code") == "not_yet_shipped"
+  })
+}
