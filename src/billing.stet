@@ -1,0 +1,61 @@
+// The decisions: who is billed for a charge, and for how much. These only see plain values, so
+// their claims hold whatever is in the database.
+import ./access { AccountId }
+import ./pricing { Grams, Item, Money, Rates }
+
+// An account, with its terms as they stood when the parcel was shipped.
+pub data Party {
+  account_id: AccountId,
+  contract_id: Int,
+  rates: Rates,
+  authorization_id: Int?,  // One that covers this kind of charge from this sender.
+}
+
+// `named` is whoever the waybill names for this kind of charge. One account may be in several
+// places, as when the waybill names the receiver.
+pub data Charge { item: Item, weight: Grams, named: Party, receiver: Party?, sender: Party }
+
+pub data Bill { payer: Party, amount: Money }
+
+// The importer answers for duty. For anything else, a receiver has to have agreed.
+fn receiver_is_responsible(item: Item, receiver: Party) -> Bool {
+  item is :duty(_) or receiver.authorization_id is not none
+}
+
+fn next_payer(charge: Charge, released: [AccountId]) -> Party {
+  if not released.has(charge.named.account_id) { return charge.named }
+  if charge.receiver is some(receiver) and not released.has(receiver.account_id) {
+    if receiver_is_responsible(charge.item, receiver) { return receiver }
+  }
+
+  charge.sender
+}
+
+// `released` has the accounts whose refusals of this charge were upheld.
+pub fn next_bill(charge: Charge, released: [AccountId]) -> Bill {
+  require not released.has(charge.sender.account_id)
+
+  // There's always a payer, who is a party to the parcel and hasn't been released.
+  claim never panics
+  claim result.payer == charge.named
+    or charge.receiver == some(result.payer)
+    or result.payer == charge.sender
+  claim not released.has(result.payer.account_id)
+
+  // The order is the named account, a responsible receiver, and only then the sender.
+  claim if not released.has(charge.named.account_id) {
+    result.payer == charge.named
+  } else if charge.receiver is some(receiver)
+      and not released.has(receiver.account_id)
+      and (charge.item is :duty(_) or receiver.authorization_id is not none) {
+    result.payer == receiver
+  } else {
+    result.payer == charge.sender
+  }
+
+  claim if charge.item is :duty(paid) { result.amount == paid }
+  claim result.amount == pricing.price(charge.item, charge.weight, result.payer.rates)
+
+  payer = next_payer(charge, released)
+  Bill { payer, amount: pricing.price(charge.item, charge.weight, payer.rates) }
+}

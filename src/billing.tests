@@ -1,0 +1,38 @@
+// Account n's transport costs n times 10.00, whatever the weight.
+fn party(n: Int, authorization_id: Int? = none) -> Party {
+  rates = Rates {
+    transport_base: Money.units(n * 1000),
+    transport_per_kg: 0,
+    dangerous_goods: 0,
+    dry_ice: 0,
+    oversize: 0,
+    saturday_delivery: 0,
+  }
+
+  Party { account_id: AccountId(n), contract_id: n, rates, authorization_id }
+}
+
+// Account 1 sends the parcel, and names account 3.
+fn third_party_charge(item: Item, receiver: Party?) -> Charge {
+  Charge { item, weight: 500, named: party(3), receiver, sender: party(1) }
+}
+
+test "duty goes to the third party, the receiver and the sender, at one amount" {
+  duty = third_party_charge(:duty(17.43), party(2))
+  expect next_bill(duty, []) == Bill { payer: party(3), amount: 17.43 }
+  expect next_bill(duty, [AccountId(3)]) == Bill { payer: party(2), amount: 17.43 }
+  expect next_bill(duty, [AccountId(2), AccountId(3)]) == Bill { payer: party(1), amount: 17.43 }
+}
+
+test "refused transport goes to a receiver who authorized it" {
+  receiver = party(2, authorization_id: 7)
+  bill = next_bill(third_party_charge(:transport, receiver), [AccountId(3)])
+  expect bill == Bill { payer: receiver, amount: 20.00 }
+}
+
+test "refused transport passes over any other receiver" {
+  for receiver in [some(party(2)), some(party(3, authorization_id: 7)), none] {
+    bill = next_bill(third_party_charge(:transport, receiver), [AccountId(3)])
+    expect bill == Bill { payer: party(1), amount: 10.00 }
+  }
+}
