@@ -143,3 +143,32 @@ pub Shipments is row_ids.Table {
 }
 
 pub fn shipments(_: Staff) -> sql.Writable<Shipments, sql.Everyone> { Shipments.rows() }
+
+// ## Charges and their lines
+
+pub type Charges {}
+Charges is tables.Shared { name = "charge" }
+pub type ChargeId = Id<Charges>
+
+pub Charges is row_ids.Table {
+  Key = Int
+  fn column() -> row_ids.Column { Charges.whole().ids_in("id") }
+}
+
+pub type Lines {}
+Lines is tables.Shared { name = "line" }
+
+pub fn charges(_: Staff) -> sql.Writable<Charges, sql.Everyone> { Charges.rows() }
+pub fn lines(_: Staff) -> sql.Writable<Lines, sql.Everyone> { Lines.rows() }
+
+// ## The carrier's books
+// Every account's rows, with no caller. package.stet lets only ledger.stet have them.
+
+pub check Books {}
+
+pub fn books() -> Books { Books {} }
+pub fn Books.contracts(self) -> sql.Rows<Contracts> { Contracts.rows().read_only() }
+pub fn Books.authorizations(self) -> sql.Rows<Authorizations> { Authorizations.rows().read_only() }
+pub fn Books.shipments(self) -> sql.Rows<Shipments> { Shipments.rows().read_only() }
+pub fn Books.charges(self) -> sql.Rows<Charges> { Charges.rows().read_only() }
+pub fn Books.lines(self) -> sql.Writable<Lines, sql.Everyone> { Lines.rows() }

@@ -1,5 +1,7 @@
 // The decisions: who is billed for a charge, and for how much. These only see plain values, so
 // their claims hold whatever is in the database.
+import json { Json }
+import sql { Row }
 import ./access { AccountId }
 import ./pricing { Grams, Item, Money, Rates }
 
@@ -15,7 +17,17 @@ pub data Party {
 // places, as when the waybill names the receiver.
 pub data Charge { item: Item, weight: Grams, named: Party, receiver: Party?, sender: Party }
 
-pub data Bill { payer: Party, amount: Money }
+pub type PayerRole = sender | receiver | third_party
+pub PayerRole is Json
+pub PayerRole is Row
+
+pub data Bill { payer: Party, role: PayerRole, amount: Money }
+
+// An account that sends a parcel to itself is its sender.
+fn Charge.role_of(self, account_id: AccountId) -> PayerRole {
+  if account_id == @sender.account_id { return :sender }
+  if @receiver?.account_id == some(account_id) { :receiver } else { :third_party }
+}
 
 // The importer answers for duty. For anything else, a receiver has to have agreed.
 fn receiver_is_responsible(item: Item, receiver: Party) -> Bool {
@@ -53,9 +65,11 @@ pub fn next_bill(charge: Charge, released: [AccountId]) -> Bill {
     result.payer == charge.sender
   }
 
+  claim (result.role == :sender) == (result.payer.account_id == charge.sender.account_id)
   claim if charge.item is :duty(paid) { result.amount == paid }
   claim result.amount == pricing.price(charge.item, charge.weight, result.payer.rates)
 
   payer = next_payer(charge, released)
-  Bill { payer, amount: pricing.price(charge.item, charge.weight, payer.rates) }
+  amount = pricing.price(charge.item, charge.weight, payer.rates)
+  Bill { payer, role: charge.role_of(payer.account_id), amount }
 }

@@ -19,20 +19,21 @@ fn third_party_charge(item: Item, receiver: Party?) -> Charge {
 
 test "duty goes to the third party, the receiver and the sender, at one amount" {
   duty = third_party_charge(:duty(17.43), party(2))
-  expect next_bill(duty, []) == Bill { payer: party(3), amount: 17.43 }
-  expect next_bill(duty, [AccountId(3)]) == Bill { payer: party(2), amount: 17.43 }
-  expect next_bill(duty, [AccountId(2), AccountId(3)]) == Bill { payer: party(1), amount: 17.43 }
+  expect next_bill(duty, []) == Bill { payer: party(3), role: :third_party, amount: 17.43 }
+  expect next_bill(duty, [AccountId(3)]) == Bill { payer: party(2), role: :receiver, amount: 17.43 }
+  expect next_bill(duty, [AccountId(2), AccountId(3)])
+    == Bill { payer: party(1), role: :sender, amount: 17.43 }
 }
 
 test "refused transport goes to a receiver who authorized it" {
   receiver = party(2, authorization_id: 7)
   bill = next_bill(third_party_charge(:transport, receiver), [AccountId(3)])
-  expect bill == Bill { payer: receiver, amount: 20.00 }
+  expect bill == Bill { payer: receiver, role: :receiver, amount: 20.00 }
 }
 
 test "refused transport passes over any other receiver" {
   for receiver in [some(party(2)), some(party(3, authorization_id: 7)), none] {
     bill = next_bill(third_party_charge(:transport, receiver), [AccountId(3)])
-    expect bill == Bill { payer: party(1), amount: 10.00 }
+    expect bill == Bill { payer: party(1), role: :sender, amount: 10.00 }
   }
 }

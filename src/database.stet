@@ -1,5 +1,6 @@
 // The tables. `stet test` checks every statement in the program against them.
 import server/db
+import server/db_rules
 import server/idempotency_sql
 
 pub type Migrations {}
@@ -82,6 +83,48 @@ pub Migrations is db.Schema {
           weight_grams integer not null,
           shipped_at timestamptz not null)
         """,
+    ),
+    db.step(
+      "create_charge",
+      """
+        create table charge (
+          id bigserial primary key,
+          shipment_id bigint not null references shipment,
+          kind text not null check (kind in ('transport', 'duty', 'handling')),
+          duty_paid numeric(16, 2) check ((kind = 'duty') = (duty_paid is not null)),
+          customs_entry text check ((kind = 'duty') = (customs_entry is not null)),
+          service text check ((kind = 'handling') = (service is not null)));
+        create unique index charged_once
+          on charge (shipment_id, kind, coalesce(customs_entry, service, ''));
+
+        create table line (
+          id bigserial primary key,
+          charge_id bigint not null references charge,
+          account_id bigint not null references account,
+          role text not null check (role in ('sender', 'receiver', 'third_party')),
+          contract_id bigint not null,
+          authorization_id bigint,
+          amount numeric(16, 2) not null check (amount >= 0),
+          is_rebill boolean not null,
+          status text not null check (status in ('pending', 'invoiced', 'credited')),
+          constraint never_returns unique (charge_id, account_id),
+          constraint sender_is_never_released check (role <> 'sender' or status <> 'credited'),
+          constraint own_contract foreign key (account_id, contract_id)
+            references contract (account_id, id),
+          constraint own_authorization foreign key (account_id, authorization_id)
+            references standing_authorization (account_id, id));
+        create unique index live_once on line (charge_id) where status <> 'credited'
+        """,
+    ),
+    db_rules.always(
+      "charge_has_payer",
+      "charge",
+      "exists (select 1 from line where charge_id = charge.id and status <> 'credited')",
+    ),
+    db_rules.always(
+      "duty_passes_through",
+      "charge",
+      "not exists (select 1 from line where charge_id = charge.id and amount <> charge.duty_paid)",
     ),
   ]
 }

@@ -10,6 +10,7 @@ import server/db { Db }
 import server/http
 import ./access { Role }
 import ./database
+import ./charges
 import ./shipments
 import ./authorizations
 import ./contracts
@@ -22,6 +23,7 @@ fn add_routes(edit router: http.Router<Text>) {
   contracts.add_routes(edit router)
   authorizations.add_routes(edit router)
   shipments.add_routes(edit router)
+  charges.add_routes(edit router)
   router.health("/healthz", () => true)
 }
 

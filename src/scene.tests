@@ -64,3 +64,38 @@ pub fn authorize(customer: Customer, kind: Kind, sender_id: Int? = none) -> Int 
   body = json.object().put("kind", kind).put("sender_id", sender_id)
   customer.holder.post("/authorizations", body.finish()).int_at("id")
 }
+
+// Records a parcel that's billed as 2 kg, whose waybill names one account for every kind of charge.
+pub fn ship(
+  sender: Customer,
+  named: Customer,
+  receiver_id: Int? = none,
+  at: Moment? = none,
+) -> Int {
+  bill_to = json.object().put("transport", named.id).put("duty", named.id).put("handling", named.id)
+  waybill = json.object()
+    .put("tracking_number", "T{test_db.rows("select id from shipment").size}")
+    .put("sender_id", sender.id)
+    .put("receiver_id", receiver_id)
+    .object("bill_to", bill_to)
+    .put("weight_grams", 1500)
+    .put("shipped_at", at)
+  staff().post("/shipments", waybill.finish()).int_at("id")
+}
+
+pub const transport: Str = `{"kind":"transport"}`
+pub const duty: Str = `{"kind":"duty","duty_paid":17.43,"customs_entry":"E1"}`
+pub const dry_ice: Str = `{"kind":"handling","service":"dry_ice"}`
+
+pub fn post_charge(parcel: Int, body: Str) -> Reply {
+  staff().post("/shipments/{parcel}/charges", body)
+}
+
+// Returns the account, role, amount and status of each of the charge's lines, oldest first.
+pub fn history(charge_id: Int) -> List<Text> {
+  trail = staff().get("/charges/{charge_id}")
+  List.filled_by(trail.int_at("lines.size"), at => {
+    fields = ["account_id", "role", "amount", "status"]
+    fields.map(field => trail.json_at("lines.{at}.{field}").replace(`"`, "")).join(" ")
+  })
+}

@@ -1,0 +1,105 @@
+// Staff record what a parcel is charged for, and follow each charge from payer to payer.
+import error
+import format
+import json { Json }
+import sql { Row }
+import server/db { Page, Tx }
+import server/http { Created }
+import server/verbs { Verbs }
+import ./access { AccountId, ChargeId, ShipmentId, Staff }
+import ./billing { PayerRole }
+import ./inputs { Paging, Reference }
+import ./ledger
+import ./pricing { DutyPaid, Item, Kind, Money, Service }
+import ./shipments { Shipment }
+
+pub fn add_routes(edit router: http.Router<Text>) {
+  router.change("POST /shipments/:id/charges", add_charge)
+  router.query("GET /shipments/:id/charges", list_charges)
+  router.query("GET /charges/:id", show_charge)
+}
+
+pub data Charge is Json, Row {
+  id: ChargeId,
+  shipment_id: ShipmentId,
+  kind: Kind,
+  duty_paid: DutyPaid?,
+  customs_entry: Text?,
+  service: Service?,
+}
+
+pub fn Charge.item(self) -> Item {
+  match @kind {
+    :transport => :transport
+    :duty => :duty(@duty_paid else panic("a constraint gives duty an amount"))
+    :handling => :handling(@service else panic("a constraint gives handling a service"))
+  }
+}
+
+// A pending line waits for its account's next invoice. A credited one's refusal was upheld.
+pub type LineStatus = pending | invoiced | credited
+pub LineStatus is Json
+pub LineStatus is Row
+
+// A charge has a line for each account that it has been billed to.
+pub data Line is Json, Row {
+  id: Int,
+  charge_id: ChargeId,
+  account_id: AccountId,
+  role: PayerRole,
+  contract_id: Int,
+  authorization_id: Int?,
+  amount: Money,
+  status: LineStatus,
+}
+
+// A charge and all that has happened to it, oldest first. The last line is its present payer's.
+data Trail is Json { charge: format.Flat<Charge>, lines: List<Line> }
+
+fn trails(staff: Staff, edit tx: Tx, charges: [Charge]) -> List<Trail> {
+  ids = charges.map(charge => charge.id)
+  lines =
+    tx.all<Line>("select * from {access.lines(staff)} where charge_id = any({ids}) order by id")
+  charges.map(charge => Trail {
+    charge: format.Flat(charge),
+    lines: lines.filter(line => line.charge_id == charge.id),
+  })
+}
+
+data NewDuty { duty_paid: DutyPaid, customs_entry: Reference }
+data NewHandling { service: Service }
+type NewCharge = transport | duty(NewDuty) | handling(NewHandling)
+NewCharge is Json { tag = :member("kind") }
+
+data Columns { kind: Kind, duty: NewDuty? = none, service: Service? = none }
+
+fn add_charge(staff: Staff, edit tx: Tx, id: ShipmentId, new: NewCharge) -> Created<Trail> {
+  shipment = error.found(tx.find<Shipment>(access.shipments(staff), id))
+  Columns { kind, duty, service } = match new {
+    :transport => Columns { kind: :transport }
+    :duty(paid) => Columns { kind: :duty, duty: paid }
+    :handling(handling) => Columns { kind: :handling, service: handling.service }
+  }
+
+  charge = tx.execute_one<Charge>("""
+    insert into {access.charges(staff)} (shipment_id, kind, duty_paid, customs_entry, service)
+    values ({shipment.id}, {kind}, {duty?.duty_paid}, {duty?.customs_entry}, {service})
+    on conflict do nothing returning *
+    """)
+    else fail error.conflict("the parcel already has that charge", code: "duplicate_charge")
+
+  ledger.place(edit tx, charge.id)
+  Created(trails(staff, edit tx, [charge])[0])
+}
+
+fn list_charges(staff: Staff, edit tx: Tx, id: ShipmentId, paging: Paging) -> Page<Trail> {
+  shipment = error.found(tx.find<Shipment>(access.shipments(staff), id))
+  rows = access.charges(staff).where("shipment_id = {shipment.id}")
+  page = tx.page<Charge>(rows, "id", paging.page())
+  Page { items: trails(staff, edit tx, page.items), next: page.next }
+}
+
+fn show_charge(staff: Staff, edit tx: Tx, id: ChargeId) -> Trail {
+  charge = error.found(tx.find<Charge>(access.charges(staff), id))
+  trails(staff, edit tx, [charge])[0]
+}

@@ -1,0 +1,64 @@
+// Moves a charge from payer to payer. One customer's refusal bills another, so this module alone
+// reaches every account's rows whoever is calling. It returns none of what it reads.
+import server/db { Tx }
+import server/row
+import ./access { AccountId, ChargeId }
+import ./billing { Party }
+import ./charges { Charge }
+import ./contracts { Contract }
+import ./pricing { Kind }
+import ./shipments { Shipment }
+
+// Prices the charge for its next payer, and holds it for that account's next invoice.
+pub fn place(edit tx: Tx, id: ChargeId) {
+  books = access.books()
+  charge = row.required(tx.find<Charge>(books.charges(), id))
+  shipment = row.required(tx.find<Shipment>(books.shipments(), charge.shipment_id))
+  released = tx.all<AccountId>(
+    "select account_id from {books.lines()} where charge_id = {id} and status = 'credited'"
+  )
+
+  named = party(edit tx, shipment, charge.kind, shipment.bill_to.account_for(charge.kind))
+  sender = party(edit tx, shipment, charge.kind, shipment.sender_id)
+  receiver =
+    shipment.receiver_id.map(account_id => party(edit tx, shipment, charge.kind, account_id))
+  facts = billing.Charge {
+    item: charge.item(),
+    weight: shipment.weight_grams,
+    named,
+    receiver,
+    sender,
+  }
+
+  bill = billing.next_bill(facts, released)
+
+  tx.execute("""
+    insert into {books.lines()} (
+      charge_id, account_id, role, contract_id, authorization_id, amount, is_rebill, status)
+    values (
+      {id}, {bill.payer.account_id}, {bill.role}, {bill.payer.contract_id},
+      {bill.payer.authorization_id}, {bill.amount}, {not released.is_empty()}, 'pending')
+    """)
+}
+
+// Finds the account's terms as they stood when the parcel was shipped.
+fn party(edit tx: Tx, shipment: Shipment, kind: Kind, account_id: AccountId) -> Party {
+  books = access.books()
+  contract = tx.one<Contract>("""
+    select * from {books.contracts()}
+    where account_id = {account_id} and (starts_at is null or starts_at <= {shipment.shipped_at})
+    order by starts_at desc nulls last, id desc limit 1
+    """)
+    else panic("every account opens with a contract that has no start")
+
+  authorization_id = tx.one<Int>("""
+    select id from {books.authorizations()}
+    where account_id = {account_id} and kind = {kind}
+      and (sender_id is null or sender_id = {shipment.sender_id})
+      and granted_at <= {shipment.shipped_at}
+      and (revoked_at is null or {shipment.shipped_at} < revoked_at)
+    order by id limit 1
+    """)
+
+  Party { account_id, contract_id: contract.id, rates: contract.rates, authorization_id }
+}
