@@ -161,6 +161,36 @@ Lines is tables.Shared { name = "line" }
 pub fn charges(_: Staff) -> sql.Writable<Charges, sql.Everyone> { Charges.rows() }
 pub fn lines(_: Staff) -> sql.Writable<Lines, sql.Everyone> { Lines.rows() }
 
+pub fn Viewer.lines(self) -> sql.Rows<Lines> {
+  rows = Lines.rows().read_only()
+  if @only_account is some(id) { rows.where("account_id = {id}") } else { rows }
+}
+
+// A holder reaches a charge, and its shipment, only by having been billed for it.
+pub fn Viewer.charges(self) -> sql.Rows<Charges> {
+  Charges.rows()
+    .read_only()
+    .where("exists (select 1 from {@lines()} billed where billed.charge_id = charge.id)")
+}
+
+pub fn Viewer.shipments(self) -> sql.Rows<Shipments> {
+  Shipments.rows()
+    .read_only()
+    .where("exists (select 1 from {@charges()} seen where seen.shipment_id = shipment.id)")
+}
+
+// ## Invoices
+
+pub type Invoices {}
+Invoices is tables.Shared { name = "invoice" }
+
+pub fn invoices(_: Staff) -> sql.Writable<Invoices, sql.Everyone> { Invoices.rows() }
+
+pub fn Viewer.invoices(self) -> sql.Rows<Invoices> {
+  rows = Invoices.rows().read_only()
+  if @only_account is some(id) { rows.where("account_id = {id}") } else { rows }
+}
+
 // ## The carrier's books
 // Every account's rows, with no caller. package.stet lets only ledger.stet have them.
 

@@ -51,6 +51,7 @@ pub data Line is Json, Row {
   authorization_id: Int?,
   amount: Money,
   status: LineStatus,
+  invoice_id: Int?,
 }
 
 // A charge and all that has happened to it, oldest first. The last line is its present payer's.

@@ -126,5 +126,40 @@ pub Migrations is db.Schema {
       "charge",
       "not exists (select 1 from line where charge_id = charge.id and amount <> charge.duty_paid)",
     ),
+    db.step(
+      "create_invoice",
+      """
+        create table invoice (
+          id bigserial primary key,
+          account_id bigint not null references account,
+          issued_at timestamptz not null,
+          refuse_by timestamptz not null,
+          total numeric(16, 2) not null,
+          unique (account_id, id));
+        alter table line
+          add column invoice_id bigint,
+          add check ((status = 'pending') = (invoice_id is null)),
+          add constraint own_invoice foreign key (account_id, invoice_id)
+            references invoice (account_id, id);
+        create index on line (invoice_id, id) where invoice_id is not null;
+        create index on line (account_id, id) where status = 'pending'
+        """,
+    ),
+    db_rules.always(
+      "invoice_adds_up",
+      "invoice",
+      "total = (select sum(amount) from line where invoice_id = invoice.id)",
+    ),
+    db_rules.on_update(
+      "line_only_moves_on",
+      "line",
+      """
+        (new.charge_id, new.account_id, new.role, new.amount)
+          = (old.charge_id, old.account_id, old.role, old.amount)
+        and (old.status = 'pending' and new.status = 'invoiced'
+          or new.status = 'credited' and new.invoice_id = old.invoice_id)
+        """,
+    ),
+    db_rules.on_delete("line_is_kept", "line", "false"),
   ]
 }

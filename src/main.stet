@@ -10,6 +10,7 @@ import server/db { Db }
 import server/http
 import ./access { Role }
 import ./database
+import ./invoices
 import ./charges
 import ./shipments
 import ./authorizations
@@ -24,6 +25,7 @@ fn add_routes(edit router: http.Router<Text>) {
   authorizations.add_routes(edit router)
   shipments.add_routes(edit router)
   charges.add_routes(edit router)
+  invoices.add_routes(edit router)
   router.health("/healthz", () => true)
 }
 

@@ -99,3 +99,7 @@ pub fn history(charge_id: Int) -> List<Text> {
     fields.map(field => trail.json_at("lines.{at}.{field}").replace(`"`, "")).join(" ")
   })
 }
+
+pub fn charge(parcel: Int, body: Str = transport) -> Int { post_charge(parcel, body).int_at("id") }
+
+pub fn issue(customer: Customer) -> Reply { staff().post("/accounts/{customer.id}/invoices", "") }

@@ -1,0 +1,92 @@
+// Staff put an account's pending lines on an invoice, which starts the time for refusing them.
+import error
+import format
+import json { Json }
+import sql { Row }
+import server/db { Page, Tx }
+import server/http { Created }
+import server/row
+import server/verbs { Verbs }
+import ./access { AccountId, Staff, Viewer }
+import ./accounts
+import ./charges { Line }
+import ./inputs { OfAccount, Paging }
+import ./pricing { Kind, Money, Service }
+
+pub fn add_routes(edit router: http.Router<Text>) {
+  router.change("POST /accounts/:id/invoices", issue_invoice)
+  router.query("GET /invoices", list_invoices)
+  router.query("GET /invoices/:id", show_invoice)
+  router.query("GET /invoices/:id/lines", list_lines)
+}
+
+data Invoice is Json, Row {
+  id: Int,
+  account_id: AccountId,
+  issued_at: Moment,
+  refuse_by: Moment,
+  total: Money,
+}
+
+// Any more wait for the next invoice, so that no backlog is too large to bill.
+const max_lines = 10_000
+
+fn issue_invoice(staff: Staff, edit tx: Tx, id: AccountId) -> Created<Invoice> {
+  account = accounts.find(staff, edit tx, id)
+  lines = tx.all<Line>("""
+    select * from {access.lines(staff)} where account_id = {id} and status = 'pending'
+    order by id limit {max_lines}
+    """)
+  if lines.is_empty() {
+    fail error.conflict("the account has no pending lines", code: "nothing_to_invoice")
+  }
+
+  now = Clock.now()
+  invoice = row.required(tx.execute_one<Invoice>("""
+    insert into {access.invoices(staff)} (account_id, issued_at, refuse_by, total)
+    values ({id}, {now}, {now + 24h * account.refusal_days}, {lines.sum(line => line.amount)})
+    returning *
+    """))
+
+  tx.must_change("""
+    update {access.lines(staff)} set status = 'invoiced', invoice_id = {invoice.id}
+    where id = any({lines.map(line => line.id)})
+    """)
+
+  Created(invoice)
+}
+
+fn list_invoices(viewer: Viewer, edit tx: Tx, filter: OfAccount, paging: Paging) -> Page<Invoice> {
+  var rows = viewer.invoices()
+  if filter.account_id is some(id) { rows = rows.where("account_id = {id}") }
+  tx.page<Invoice>(rows, "id", paging.page())
+}
+
+fn show_invoice(viewer: Viewer, edit tx: Tx, id: Int) -> Invoice {
+  error.found(tx.find<Invoice>(viewer.invoices(), id))
+}
+
+// What a holder needs to recognize a charge. It says nothing of who else was billed for it.
+data Description is Json, Row {
+  tracking_number: Text,
+  sender_id: AccountId,
+  shipped_at: Moment,
+  weight_grams: Int,
+  kind: Kind,
+  customs_entry: Text?,
+  service: Service?,
+}
+
+data DescribedLine is Json, Row { line: format.Flat<Line>, description: Description }
+
+fn list_lines(viewer: Viewer, edit tx: Tx, id: Int, paging: Paging) -> Page<DescribedLine> {
+  invoice = show_invoice(viewer, edit tx, id)
+  rows: sql.Rows<DescribedLine> = """
+    select line.*, tracking_number, sender_id, shipped_at, weight_grams, kind, customs_entry, service
+    from {viewer.lines()}
+      join {viewer.charges()} on charge.id = line.charge_id
+      join {viewer.shipments()} on shipment.id = charge.shipment_id
+    where line.invoice_id = {invoice.id}
+    """
+  tx.page<DescribedLine>(rows, "id", paging.page())
+}

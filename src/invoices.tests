@@ -1,0 +1,48 @@
+import keys { KeyChecks }
+import tasks
+import server/scenarios
+import ./scene { charge, issue, open_account, ship, staff, with_server }
+
+with scenarios
+with Keys, KeyChecks = scene.fake_keys()
+
+test "an invoice has all of its account's pending lines, and no others" {
+  with_server(() => {
+    (ann, cy) = (open_account("ann", 10), open_account("cy", 30))
+    parcel = ship(ann, named: cy)
+    _ = (charge(parcel), charge(parcel, scene.duty), charge(ship(ann, named: ann)))
+
+    invoice = issue(cy)
+    expect invoice.json_at("total") == "49.43"
+    expect issue(cy).text_at("code") == "nothing_to_invoice"
+
+    lines = cy.holder.get("/invoices/{invoice.int_at("id")}/lines")
+    expect lines.int_at("items.size") == 2
+    expect lines.text_at("items.1.status") == "invoiced"
+    expect lines.text_at("items.1.description.customs_entry") == "E1"
+
+    _ = charge(parcel, scene.dry_ice)
+    expect issue(cy).json_at("total") == "3.00"
+  })
+}
+
+test "not even the sender sees another account's invoice" {
+  with_server(() => {
+    (ann, cy) = (open_account("ann"), open_account("cy"))
+    _ = charge(ship(ann, named: cy))
+    id = issue(cy).int_at("id")
+    expect ann.holder.get("/invoices/{id}").status() == 404
+    expect ann.holder.get("/invoices/{id}/lines").status() == 404
+    expect ann.holder.get("/invoices?account_id={cy.id}").int_at("items.size") == 0
+    expect staff().get("/invoices?account_id={cy.id}").int_at("items.0.id") == id
+  })
+}
+
+test "when several clerks invoice an account at once, one invoice is issued" {
+  with_server(() => {
+    ann = open_account("ann")
+    _ = charge(ship(ann, named: ann))
+    expect tasks.map_index(3, _ => issue(ann).status()).sorted() == [201, 409, 409]
+    expect ann.holder.get("/invoices").int_at("items.size") == 1
+  })
+}
