@@ -1,5 +1,5 @@
-// The decisions: who is billed for a charge, and for how much. These only see plain values, so
-// their claims hold whatever is in the database.
+// The decisions: who is billed for a charge, for how much, and whether a refusal is upheld. These
+// only see plain values, which ledger.stet and refusals.stet look up.
 import json { Json }
 import sql { Row }
 import ./access { AccountId }
@@ -72,4 +72,32 @@ pub fn next_bill(charge: Charge, released: [AccountId]) -> Bill {
   payer = next_payer(charge, released)
   amount = pricing.price(charge.item, charge.weight, payer.rates)
   Bill { payer, role: charge.role_of(payer.account_id), amount }
+}
+
+pub type Verdict = upheld | last_resort | authorized | too_late
+pub Verdict is Json
+pub Verdict is Row
+
+pub fn judge(role: PayerRole, is_authorized: Bool, refuse_by: Moment, now: Moment) -> Verdict {
+  claim (result == :upheld) == (role != :sender and not is_authorized and now <= refuse_by)
+
+  if role == :sender { return :last_resort }
+  if is_authorized { return :authorized }
+  if now > refuse_by { :too_late } else { :upheld }
+}
+
+// An upheld refusal never strands a charge. The sender still isn't released, which is all that
+// `next_bill` requires.
+pub proof fn upheld_refusal_moves_on(
+  charge: Charge,
+  released: [AccountId],
+  refuse_by: Moment,
+  now: Moment,
+) {
+  require not released.has(charge.sender.account_id)
+
+  spec bill = next_bill(charge, released)
+  claim if judge(bill.role, bill.payer.authorization_id is not none, refuse_by, now) == :upheld {
+    not (released + [bill.payer.account_id]).has(charge.sender.account_id)
+  }
 }

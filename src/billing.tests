@@ -37,3 +37,15 @@ test "refused transport passes over any other receiver" {
     expect bill == Bill { payer: party(1), role: :sender, amount: 10.00 }
   }
 }
+
+test "a refusal is in time up to the deadline itself" {
+  deadline = Moment.epoch() + 720h
+  expect judge(:receiver, false, deadline, deadline) == :upheld
+  expect judge(:receiver, false, deadline, deadline + 1ms) == :too_late
+}
+
+test "a refusal that could never have been upheld isn't called late" {
+  deadline = Moment.epoch()
+  expect judge(:sender, true, deadline, deadline + 1h) == :last_resort
+  expect judge(:third_party, true, deadline, deadline + 1h) == :authorized
+}
