@@ -161,6 +161,10 @@ Lines is tables.Shared { name = "line" }
 pub fn charges(_: Staff) -> sql.Writable<Charges, sql.Everyone> { Charges.rows() }
 pub fn lines(_: Staff) -> sql.Writable<Lines, sql.Everyone> { Lines.rows() }
 
+pub fn Holder.lines(self) -> sql.Writable<Lines, sql.Everyone> {
+  Lines.rows().restrict_to("account_id = {@account_id}")
+}
+
 pub fn Viewer.lines(self) -> sql.Rows<Lines> {
   rows = Lines.rows().read_only()
   if @only_account is some(id) { rows.where("account_id = {id}") } else { rows }
@@ -186,8 +190,32 @@ Invoices is tables.Shared { name = "invoice" }
 
 pub fn invoices(_: Staff) -> sql.Writable<Invoices, sql.Everyone> { Invoices.rows() }
 
+pub fn Holder.invoices(self) -> sql.Rows<Invoices> {
+  Invoices.rows().read_only().where("account_id = {@account_id}")
+}
+
 pub fn Viewer.invoices(self) -> sql.Rows<Invoices> {
   rows = Invoices.rows().read_only()
+  if @only_account is some(id) { rows.where("account_id = {id}") } else { rows }
+}
+
+// ## Refusals
+
+pub type Refusals {}
+Refusals is tables.Shared { name = "refusal" }
+pub type RefusalId = Id<Refusals>
+
+pub Refusals is row_ids.Table {
+  Key = Int
+  fn column() -> row_ids.Column { Refusals.whole().ids_in("id") }
+}
+
+pub fn Holder.refusals(self) -> sql.Writable<Refusals, sql.Everyone> {
+  Refusals.rows().restrict_to("account_id = {@account_id}")
+}
+
+pub fn Viewer.refusals(self) -> sql.Rows<Refusals> {
+  rows = Refusals.rows().read_only()
   if @only_account is some(id) { rows.where("account_id = {id}") } else { rows }
 }
 

@@ -161,5 +161,34 @@ pub Migrations is db.Schema {
         """,
     ),
     db_rules.on_delete("line_is_kept", "line", "false"),
+    db.step(
+      "create_refusal",
+      """
+        create table refusal (
+          id bigserial primary key,
+          line_id bigint not null unique references line,
+          charge_id bigint not null references charge,
+          account_id bigint not null references account,
+          invoice_id bigint not null references invoice,
+          reason text not null,
+          verdict text not null,
+          credit numeric(16, 2) not null check (verdict = 'upheld' or credit = 0),
+          refused_at timestamptz not null,
+          refused_by bigint not null references app_user);
+        create index on refusal (account_id, id);
+        create index on refusal (invoice_id)
+        """,
+    ),
+    db_rules.always(
+      "credited_in_full_if_upheld",
+      "line",
+      """
+        (status = 'credited') = exists (
+          select 1 from refusal where line_id = line.id and verdict = 'upheld')
+        and not exists (
+          select 1 from refusal where line_id = line.id and verdict = 'upheld'
+            and (credit <> line.amount or invoice_id <> line.invoice_id))
+        """,
+    ),
   ]
 }

@@ -25,7 +25,18 @@ data Invoice is Json, Row {
   account_id: AccountId,
   issued_at: Moment,
   refuse_by: Moment,
-  total: Money,
+  total: Money,  // As issued. A credit doesn't change it.
+  credited: Money,
+  balance: Money,
+}
+
+fn with_credits(viewer: Viewer) -> sql.Rows<Invoice> {
+  """
+    select invoice.*, credited, total - credited as balance
+    from {viewer.invoices()}, lateral (
+      select coalesce(sum(credit), 0) as credited from {viewer.refusals()}
+      where refusal.invoice_id = invoice.id) credits
+    """
 }
 
 // Any more wait for the next invoice, so that no backlog is too large to bill.
@@ -45,7 +56,7 @@ fn issue_invoice(staff: Staff, edit tx: Tx, id: AccountId) -> Created<Invoice> {
   invoice = row.required(tx.execute_one<Invoice>("""
     insert into {access.invoices(staff)} (account_id, issued_at, refuse_by, total)
     values ({id}, {now}, {now + 24h * account.refusal_days}, {lines.sum(line => line.amount)})
-    returning *
+    returning *, 0 as credited, total as balance
     """))
 
   tx.must_change("""
@@ -57,13 +68,13 @@ fn issue_invoice(staff: Staff, edit tx: Tx, id: AccountId) -> Created<Invoice> {
 }
 
 fn list_invoices(viewer: Viewer, edit tx: Tx, filter: OfAccount, paging: Paging) -> Page<Invoice> {
-  var rows = viewer.invoices()
+  var rows = with_credits(viewer)
   if filter.account_id is some(id) { rows = rows.where("account_id = {id}") }
   tx.page<Invoice>(rows, "id", paging.page())
 }
 
 fn show_invoice(viewer: Viewer, edit tx: Tx, id: Int) -> Invoice {
-  error.found(tx.find<Invoice>(viewer.invoices(), id))
+  error.found(tx.find<Invoice>(with_credits(viewer), id))
 }
 
 // What a holder needs to recognize a charge. It says nothing of who else was billed for it.

@@ -10,6 +10,7 @@ import server/db { Db }
 import server/http
 import ./access { Role }
 import ./database
+import ./refusals
 import ./invoices
 import ./charges
 import ./shipments
@@ -26,6 +27,7 @@ fn add_routes(edit router: http.Router<Text>) {
   shipments.add_routes(edit router)
   charges.add_routes(edit router)
   invoices.add_routes(edit router)
+  refusals.add_routes(edit router)
   router.health("/healthz", () => true)
 }
 

@@ -4,7 +4,7 @@ import json
 import keys { FakeKeys }
 import sql
 import server/db { Schema }
-import server/scenarios { Reply, TestClient, as_user }
+import server/scenarios { Reply, TestClient, as_user, kill, start, wait }
 import server/test_db
 import ./database
 import ./main
@@ -103,3 +103,23 @@ pub fn history(charge_id: Int) -> List<Text> {
 pub fn charge(parcel: Int, body: Str = transport) -> Int { post_charge(parcel, body).int_at("id") }
 
 pub fn issue(customer: Customer) -> Reply { staff().post("/accounts/{customer.id}/invoices", "") }
+
+// Has the customer refuse its own line of the charge.
+pub fn refuse(customer: Customer, charge_id: Int) -> Reply {
+  trail = staff().get("/charges/{charge_id}")
+  for at in 0..trail.int_at("lines.size") {
+    if trail.int_at("lines.{at}.account_id") == customer.id {
+      line_id = trail.int_at("lines.{at}.id")
+      return customer.holder.post("/lines/{line_id}/refusal", `{"reason":"Not ours"}`)
+    }
+  }
+
+  panic("the charge was never billed to that customer")
+}
+
+// Time passes quickest while the server is off.
+pub fn skip(time: Duration) {
+  kill()
+  wait(time)
+  start([])
+}

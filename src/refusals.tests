@@ -1,0 +1,106 @@
+import keys { KeyChecks }
+import server/scenarios { day }
+import ./scene {
+  authorize, change_rates, charge, history, issue, open_account, refuse, ship, skip, staff,
+  with_server,
+}
+
+with scenarios
+with Keys, KeyChecks = scene.fake_keys()
+
+test "an upheld refusal credits the first invoice, and rebills at the next payer's rates" {
+  with_server(() => {
+    (ann, cy) = (open_account("ann", 10), open_account("cy", 30))
+    parcel = ship(ann, named: cy)
+    (id, _) = (charge(parcel), charge(parcel, scene.dry_ice))
+    first = issue(cy).int_at("id")
+    _ = change_rates(ann, 90, Clock.now() + 1h)  // This comes too late for the parcel.
+    skip(day)
+
+    refusal = refuse(cy, id)
+    expect refusal.text_at("verdict") == "upheld" and refusal.json_at("credit") == "32.00"
+    invoice = cy.holder.get("/invoices/{first}")
+    expect ["total", "credited", "balance"].map(name => invoice.json_at(name))
+      == ["35.00", "32.00", "3.00"]
+
+    expect issue(ann).json_at("balance") == "12.00"
+    expect history(id) == ["{cy.id} third_party 32.00 credited", "{ann.id} sender 12.00 invoiced"]
+    expect cy.holder.get("/refusals").json_at("items.0") == refusal.body
+    expect ann.holder.get("/refusals").int_at("items.size") == 0
+  })
+}
+
+test "duty passes unchanged from third party to receiver to sender, and stays there" {
+  with_server(() => {
+    (ann, bo, cy) = (open_account("ann", 10), open_account("bo", 20), open_account("cy", 30))
+    id = charge(ship(ann, named: cy, receiver_id: bo.id), scene.duty)
+    for (payer, verdict) in [(cy, "upheld"), (bo, "upheld"), (ann, "last_resort")] {
+      expect issue(payer).json_at("total") == "17.43"
+      expect refuse(payer, id).text_at("verdict") == verdict
+      expect refuse(payer, id).text_at("code") == "already_refused"
+    }
+
+    expect history(id) == [
+      "{cy.id} third_party 17.43 credited",
+      "{bo.id} receiver 17.43 credited",
+      "{ann.id} sender 17.43 invoiced",
+    ]
+  })
+}
+
+test "duty that a named receiver refuses doesn't come back to it as the importer" {
+  with_server(() => {
+    (ann, bo) = (open_account("ann"), open_account("bo"))
+    id = charge(ship(ann, named: bo, receiver_id: bo.id), scene.duty)
+    _ = (issue(bo), refuse(bo, id))
+    expect history(id) == ["{bo.id} receiver 17.43 credited", "{ann.id} sender 17.43 pending"]
+  })
+}
+
+test "a receiver is held to the authorization that stood when the parcel was shipped" {
+  with_server(() => {
+    (ann, bo, cy) = (open_account("ann", 10), open_account("bo", 20), open_account("cy", 30))
+    granted = authorize(bo, :handling)
+    id = charge(ship(ann, named: cy, receiver_id: bo.id), scene.dry_ice)
+    skip(1m)
+    _ = bo.holder.delete("/authorizations/{granted}")
+
+    _ = (issue(cy), refuse(cy, id), issue(bo))
+    refusal = refuse(bo, id)
+    expect refusal.text_at("verdict") == "authorized" and refusal.json_at("credit") == "0.00"
+    expect history(id) == ["{cy.id} third_party 3.00 credited", "{bo.id} receiver 2.00 invoiced"]
+  })
+}
+
+test "each payer's deadline runs from its own invoice" {
+  with_server(() => {
+    (ann, bo, cy) = (open_account("ann"), open_account("bo", refusal_days: 5), open_account("cy"))
+    ids = List.filled_by(3, _ => charge(ship(ann, named: cy, receiver_id: bo.id), scene.duty))
+    skip(day * 100)
+    _ = issue(cy)
+    skip(day * 30 - 1m)
+    for id in ids[..2] { expect refuse(cy, id).text_at("verdict") == "upheld" }
+    skip(2m)
+    expect refuse(cy, ids[2]).text_at("verdict") == "too_late"
+    expect history(ids[2]) == ["{cy.id} third_party 17.43 invoiced"]
+
+    _ = issue(bo)
+    skip(day * 5 - 1m)
+    expect refuse(bo, ids[0]).text_at("verdict") == "upheld"
+    skip(2m)
+    expect refuse(bo, ids[1]).text_at("verdict") == "too_late"
+  })
+}
+
+test "a line is refused only by its own holder, and only once it's invoiced" {
+  with_server(() => {
+    (ann, cy) = (open_account("ann"), open_account("cy"))
+    id = charge(ship(ann, named: cy))
+    expect refuse(cy, id).status() == 404
+
+    _ = issue(cy)
+    expect ann.holder.post("/lines/1/refusal", `{"reason":"No"}`).status() == 404
+    expect staff().post("/lines/1/refusal", `{"reason":"No"}`).status() == 403
+    expect cy.holder.post("/lines/1/refusal", `{"reason":"No"}`).status() == 201
+  })
+}
