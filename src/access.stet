@@ -210,6 +210,8 @@ pub Refusals is row_ids.Table {
   fn column() -> row_ids.Column { Refusals.whole().ids_in("id") }
 }
 
+pub fn refusals(_: Staff) -> sql.Rows<Refusals> { Refusals.rows().read_only() }
+
 pub fn Holder.refusals(self) -> sql.Writable<Refusals, sql.Everyone> {
   Refusals.rows().restrict_to("account_id = {@account_id}")
 }

@@ -11,6 +11,7 @@ import ./billing { PayerRole }
 import ./inputs { Paging, Reference }
 import ./ledger
 import ./pricing { DutyPaid, Item, Kind, Money, Service }
+import ./refusals { Refusal }
 import ./shipments { Shipment }
 
 pub fn add_routes(edit router: http.Router<Text>) {
@@ -55,15 +56,31 @@ pub data Line is Json, Row {
 }
 
 // A charge and all that has happened to it, oldest first. The last line is its present payer's.
-data Trail is Json { charge: format.Flat<Charge>, lines: List<Line> }
+pub data Trail is Json {
+  charge: format.Flat<Charge>,
+  shipment: Shipment,
+  lines: List<Line>,
+  refusals: List<Refusal>,
+}
 
-fn trails(staff: Staff, edit tx: Tx, charges: [Charge]) -> List<Trail> {
+pub fn trails(staff: Staff, edit tx: Tx, charges: [Charge]) -> List<Trail> {
   ids = charges.map(charge => charge.id)
   lines =
     tx.all<Line>("select * from {access.lines(staff)} where charge_id = any({ids}) order by id")
+  refusals = tx.all<Refusal>(
+    "select * from {access.refusals(staff)} where charge_id = any({ids}) order by id"
+  )
+
+  shipment_ids = charges.map(charge => charge.shipment_id)
+  parcels =
+    tx.all<Shipment>("select * from {access.shipments(staff)} where id = any({shipment_ids})")
+
   charges.map(charge => Trail {
     charge: format.Flat(charge),
+    shipment: parcels.first_where(parcel => parcel.id == charge.shipment_id)
+      else panic("a foreign key gives each charge a shipment"),
     lines: lines.filter(line => line.charge_id == charge.id),
+    refusals: refusals.filter(refusal => refusal.charge_id == charge.id),
   })
 }
 

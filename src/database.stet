@@ -190,5 +190,14 @@ pub Migrations is db.Schema {
             and (credit <> line.amount or invoice_id <> line.invoice_id))
         """,
     ),
+    db.step(
+      "index_worklist",
+      """
+        create index line_seeking_payer on line (charge_id)
+          where status = 'pending'
+            or status = 'invoiced' and is_rebill and role <> 'sender' and authorization_id is null;
+        create index on refusal (charge_id)
+        """,
+    ),
   ]
 }

@@ -10,6 +10,7 @@ import server/db { Db }
 import server/http
 import ./access { Role }
 import ./database
+import ./worklist
 import ./refusals
 import ./invoices
 import ./charges
@@ -28,6 +29,7 @@ fn add_routes(edit router: http.Router<Text>) {
   charges.add_routes(edit router)
   invoices.add_routes(edit router)
   refusals.add_routes(edit router)
+  worklist.add_routes(edit router)
   router.health("/healthz", () => true)
 }
 

@@ -117,6 +117,12 @@ pub fn refuse(customer: Customer, charge_id: Int) -> Reply {
   panic("the charge was never billed to that customer")
 }
 
+// Returns the ids of the charges that are still looking for a payer.
+pub fn seeking_payer(query: Str = "") -> List<Int> {
+  listed = staff().get("/charges/seeking-payer?{query}")
+  List.filled_by(listed.int_at("items.size"), at => listed.int_at("items.{at}.id"))
+}
+
 // Time passes quickest while the server is off.
 pub fn skip(time: Duration) {
   kill()
