@@ -117,6 +117,17 @@ pub fn refuse(customer: Customer, charge_id: Int) -> Reply {
   panic("the charge was never billed to that customer")
 }
 
+// Returns what the customer owes on all of its invoices.
+pub fn balance(customer: Customer) -> Money {
+  listed = customer.holder.get("/invoices")
+  var sum: Money = 0
+  for at in 0..listed.int_at("items.size") {
+    sum += json.decode<Money>(listed.json_at("items.{at}.balance"))
+  }
+
+  sum
+}
+
 // Returns the ids of the charges that are still looking for a payer.
 pub fn seeking_payer(query: Str = "") -> List<Int> {
   listed = staff().get("/charges/seeking-payer?{query}")
