@@ -26,16 +26,18 @@ test "the database refuses a write that breaks a rule" {
     (ann, bo, cy) = (open_account("ann"), open_account("bo"), open_account("cy"))
     id = charge(ship(ann, named: cy), scene.duty)
     _ = (issue(cy), refuse(cy, id), issue(ann))
+    _ = charge(ship(ann, named: ann))  // Charge 2 has line 3, which is pending.
 
     writes: List<(Text, Sql)> = [
       ("live_once", add_line(bo.id, "pending", none)),
       ("never_returns", add_line(cy.id, "credited", 1)),
       ("sender_is_never_released", "update line set status = 'credited' where id = 2"),
       ("charge_has_payer", "insert into charge (shipment_id, kind) values (1, 'transport')"),
-      ("duty_passes_through", "update charge set duty_paid = 17.44"),
+      ("duty_passes_through", "update charge set duty_paid = 17.44 where id = 1"),
       ("own_contract", "update line set contract_id = 3 where id = 2"),
       ("own_invoice", "update line set invoice_id = 1 where id = 2"),
       ("line_only_moves_on", "update line set role = 'receiver' where id = 2"),
+      ("line_is_kept", "with x as (delete from line where id = 3) delete from charge where id = 2"),
       ("invoice_adds_up", "update invoice set total = 1 where id = 2"),
       ("credited_in_full_if_upheld", "update refusal set credit = 17.42"),
       ("credited_in_full_if_upheld", "delete from refusal"),
