@@ -30,3 +30,20 @@ SPEC.md leaves these open. Each has the answer that the program gives today.
 7. No other customer sees my invoices or rates, or refuses or authorizes anything in my name.
 
 ## Other rules
+- A contract can't be backdated. Of two that start at the same moment, the one added later counts.
+  An account's opening contract also covers parcels that were shipped before it was opened.
+- A parcel can't be recorded before it's shipped, or twice under one tracking number. Tracking
+  numbers and customs entries are 1 to 40 capital letters and digits.
+- A parcel has at most one transport charge, one charge for each handling service, and one duty
+  charge for each customs entry.
+- An account that's both the sender and the receiver counts as the sender.
+- A refusal at the very moment of the deadline is in time. A second refusal of a line gets 409,
+  whatever the first one's verdict. Refusing one of a parcel's charges doesn't affect its others.
+- A holder isn't told who else was billed for a charge, or at what price.
+- An invoice takes the account's oldest 10,000 pending lines, and the rest wait for the next. An
+  account with no pending lines gets no invoice.
+- Amounts are in one currency, and one with more than two places is refused and not rounded. A rate
+  is at most 100,000, duty 100,000,000, a weight 5,000 kg, a name 200 characters, a reason 2,000,
+  and the time to refuse 3,650 days. An account can grant 10,000 authorizations a day.
+- A token is shown once. If it's lost, staff revoke it and add the user again. The admin's can only
+  be changed in its setting.

@@ -1,3 +1,87 @@
 # Refused Freight Charges
 
-An air parcel carrier's billing service: an HTTP API on Postgres, written in Stet.
+An air parcel carrier's billing service: an HTTP API on Postgres, written in Stet. A parcel's
+transport, duty and special handling can each be billed to its sender, its receiver or a third party.
+When a holder refuses a line that it never authorized, the service credits that invoice and reprices
+the charge for the next responsible party. NOTES.md has the rules, and what was decided where the
+spec is silent.
+
+## Running it
+Postgres 14 or later has to be installed.
+
+    export ADMIN_TOKEN=$(openssl rand -hex 16)
+    stet run
+
+That serves http://127.0.0.1:8080 on a development database. A built program takes its database from
+`DATABASE_URL`, its address from `HOST` and `PORT`, and the names that it answers to from `HOSTS`.
+Several copies can share a database.
+
+In this example, run with the same `ADMIN_TOKEN` on an empty database, Acme ships a parcel on Cobalt's
+account without asking:
+
+    post() { curl -s "127.0.0.1:8080$2" -H "Authorization: Bearer $1" --json "$3"; }
+    fees='"transport_per_kg":2,"dangerous_goods":40,"dry_ice":5,"oversize":30,"saturday_delivery":16'
+    post $ADMIN_TOKEN /accounts '{"name":"Acme","rates":{"transport_base":20,'$fees'}}'
+    post $ADMIN_TOKEN /accounts '{"name":"Cobalt","rates":{"transport_base":12,'$fees'}}'
+    cobalt=$(post $ADMIN_TOKEN /accounts/2/holders '{"name":"Cy"}' | sed 's/.*"token":"\([^"]*\)".*/\1/')
+    post $ADMIN_TOKEN /shipments '{"tracking_number":"AW1","sender_id":1,"weight_grams":2500,"bill_to":{"transport":2}}'
+    post $ADMIN_TOKEN /shipments/1/charges '{"kind":"transport"}'
+    post $ADMIN_TOKEN /accounts/2/invoices ''
+    post $cobalt /lines/1/refusal '{"reason":"Not our parcel"}'
+    curl -s 127.0.0.1:8080/charges/seeking-payer -H "Authorization: Bearer $ADMIN_TOKEN"
+
+Cobalt's 18.00 is credited, and 26.00 waits for Acme's next invoice.
+
+## The API
+Callers are the carrier's *staff*, or *holders* who act for one account. A charge has a *line* for each
+account that it has been billed to, which is `pending`, then `invoiced`, and `credited` if its refusal
+is upheld. Transport costs the contract's base plus its rate for each kilogram begun, and handling a
+flat fee for the service. Fields marked `?` are optional.
+
+| For staff | |
+|-|-|
+| `POST /accounts` | `name`, `rates` as above, `refusal_days?` |
+| `POST /accounts/:id/contracts` | New `rates`, from `starts_at?` or now |
+| `POST /staff`, `POST /accounts/:id/holders` | `name`. Replies with the user's `token` |
+| `GET /users`, `DELETE /users/:id/token` | Lists users, and shuts one out |
+| `POST /shipments` | `tracking_number`, `sender_id`, `receiver_id?`, `weight_grams`, `shipped_at?`, and `bill_to?` with an account for any of `transport`, `duty` and `handling`. The rest go to the sender |
+| `GET /shipments` | Filter by `tracking_number` |
+| `POST /shipments/:id/charges` | `kind`. `duty` takes `duty_paid` and `customs_entry`. `handling` takes a `service`: `dangerous_goods`, `dry_ice`, `oversize` or `saturday_delivery` |
+| `POST /accounts/:id/invoices` | Invoices the account's pending lines |
+| `GET /charges/:id`, `GET /shipments/:id/charges` | Each charge with its trail of `lines` and `refusals` |
+| `GET /charges/seeking-payer` | The same, for those still looking for a payer. Filter by `account_id` or `rebilled` |
+
+| For holders | |
+|-|-|
+| `POST /authorizations` | Agrees to pay a `kind` of charge on parcels from `sender_id`, which is null for any sender |
+| `DELETE /authorizations/:id` | Ends that, for parcels shipped from now on |
+| `POST /lines/:id/refusal` | `reason`. The reply is 201, with a `verdict` of `upheld`, `authorized`, `too_late` or `last_resort` |
+
+| For both | A holder sees only its own |
+|-|-|
+| `GET /accounts` | |
+| `GET /contracts`, `/authorizations`, `/invoices`, `/refusals` | Filter by `account_id` |
+| `GET /invoices/:id`, `GET /invoices/:id/lines` | An invoice has its `total`, what's been `credited`, the `balance` and `refuse_by` |
+
+A list has up to 100 `items`, and a `next` to pass as `after`. Send an `idempotency-key` header to make
+a write safe to retry. Times are RFC 3339. `GET /healthz` needs no token.
+
+## What's proved, checked and tested
+**Proved,** in src/billing.stet and src/pricing.stet:
+- The payer that's chosen is the named account, else a responsible receiver, else the sender, and is
+  never one of those found to have been released by an upheld refusal.
+- Duty is priced at exactly what was paid. Anything else is priced from the rates that were found for
+  the chosen payer, and is never negative.
+- A refusal is upheld exactly when it's in time, isn't the sender's and no authorization was found.
+  So the sender is never released, and there's always a next payer.
+
+Finding those refusals, rates, authorizations and deadlines, and saving the decisions, aren't proved.
+
+**Checked by Postgres at each commit,** in src/database.stet: a charge has exactly one line that isn't
+credited, on at most one invoice; it never has two lines for one account; a sender's line is never
+credited; duty lines equal the duty paid; a line is credited, in full, exactly when its refusal was
+upheld; a line's contract, authorization and invoice are its own account's; and an invoice adds up.
+
+**Only tested:** the rest, including the price formula, which contract and authorization apply, each
+invoice's deadline, the staff's list, and who may see and do what. The tests compare 108 kinds of
+charge with a plain model, race callers and two real copies, and crash the server during a refusal.
