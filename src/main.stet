@@ -51,6 +51,10 @@ pub fn main() {
   // Transactions behave as if they ran one at a time, across all copies of the server. So what a
   // handler has checked is still true when it commits.
   var opened = db.open_from_settings(db.all_serializable())
+
+  // While charges pour in for an account, its invoice may only commit once other writes are paused.
+  // A full one takes most of a second, so leave room for a slower database.
+  opened.max_write_pause = 5s
   opened.migrate<database.Migrations>()
 
   // Up to four cores serve requests. They share what's created above, and the database's
