@@ -44,6 +44,18 @@ test "a parcel isn't charged twice for one thing" {
   })
 }
 
+// The access test in main.tests can't find a working request for every kind by itself.
+test "a holder can't record a charge of any kind, even on its own parcel" {
+  with_server(() => {
+    ann = open_account("ann")
+    parcel = ship(ann, named: ann)
+    for body in [scene.transport, scene.duty, scene.dry_ice] {
+      expect ann.holder.post("/shipments/{parcel}/charges", body).status() == 403
+      expect post_charge(parcel, body).status() == 201
+    }
+  })
+}
+
 test "duty that can't be billed exactly is refused, and not rounded" {
   with_server(() => {
     ann = open_account("ann")

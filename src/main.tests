@@ -113,8 +113,6 @@ fn set_up_customer(name: Str) -> access_test.Customer {
     _ = (charge(ship(sender, named: customer)), issue(customer), refuse(customer, id))
   }
 
-  _ = ship(sender, named: customer)  // This one can still take a charge of any kind.
-
   access_test.Customer {
     people: [customer.holder],
     staff: [staff()],
