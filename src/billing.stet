@@ -66,12 +66,29 @@ pub fn next_bill(charge: Charge, released: [AccountId]) -> Bill {
   }
 
   claim (result.role == :sender) == (result.payer.account_id == charge.sender.account_id)
+  claim (result.role == :receiver)
+    == (result.role != :sender and charge.receiver?.account_id == some(result.payer.account_id))
+
   claim if charge.item is :duty(paid) { result.amount == paid }
-  claim result.amount == pricing.price(charge.item, charge.weight, result.payer.rates)
+  claim pricing.is_contract_price(result.amount, charge.item, charge.weight, result.payer.rates)
 
   payer = next_payer(charge, released)
   amount = pricing.price(charge.item, charge.weight, payer.rates)
   Bill { payer, role: charge.role_of(payer.account_id), amount }
+}
+
+// Once an account has been released, its rates make no difference to anyone's bill.
+pub proof fn refusers_rates_never_count(charge: Charge, released: [AccountId], rates: Rates) {
+  require not released.has(charge.sender.account_id)
+
+  spec bill = next_bill(charge, released)
+  claim if released.has(charge.named.account_id) {
+    next_bill(Charge { ..charge, named: Party { ..charge.named, rates } }, released) == bill
+  }
+
+  claim if charge.receiver is some(receiver) and released.has(receiver.account_id) {
+    next_bill(Charge { ..charge, receiver: Party { ..receiver, rates } }, released) == bill
+  }
 }
 
 pub type Verdict = upheld | last_resort | authorized | too_late
@@ -80,6 +97,11 @@ pub Verdict is Row
 
 pub fn judge(role: PayerRole, is_authorized: Bool, refuse_by: Moment, now: Moment) -> Verdict {
   claim (result == :upheld) == (role != :sender and not is_authorized and now <= refuse_by)
+
+  // A holder who is turned down is given a reason that's true.
+  claim if result == :last_resort { role == :sender }
+  claim if result == :authorized { is_authorized }
+  claim if result == :too_late { now > refuse_by }
 
   if role == :sender { return :last_resort }
   if is_authorized { return :authorized }

@@ -9,8 +9,30 @@ import ./contracts { Contract }
 import ./pricing { Kind }
 import ./shipments { Shipment }
 
+// Whether `facts` has this charge's item, and the weight and the parties that are on its waybill.
+spec fn describes(facts: billing.Charge, charge: Charge, shipment: Shipment) -> Bool {
+  named = facts.named.account_id
+  facts.weight == shipment.weight_grams
+    and facts.sender.account_id == shipment.sender_id
+    and facts.receiver?.account_id == shipment.receiver_id
+    and match facts.item {
+      :transport => charge.kind == :transport and named == shipment.bill_to.transport
+      :duty(paid) =>
+        charge.kind == :duty and charge.duty_paid == some(paid) and named == shipment.bill_to.duty
+      :handling(service) => charge.kind == :handling
+        and charge.service == some(service)
+        and named == shipment.bill_to.handling
+    }
+}
+
 // Prices the charge for its next payer, and holds it for that account's next invoice.
 pub fn place(edit tx: Tx, id: ChargeId) {
+  claim before billing.next_bill(given, _) {
+    any Tx.find<Charge> returned some(saved) {
+      any Tx.find<Shipment> returned some(waybill) { describes(given, saved, waybill) }
+    }
+  }
+
   books = access.books()
   charge = row.required(tx.find<Charge>(books.charges(), id))
   shipment = row.required(tx.find<Shipment>(books.shipments(), charge.shipment_id))

@@ -52,7 +52,20 @@ fn billable_kg(weight: Grams) -> Int {
   weight.ceil_div(1000)
 }
 
+// The tariff as README.md gives it. It calls none of the code, so that one slip can't change both.
+pub spec fn is_contract_price(amount: Money, item: Item, weight: Grams, rates: Rates) -> Bool {
+  match item {
+    :transport => amount == rates.transport_base + rates.transport_per_kg * ((weight + 999) / 1000)
+    :duty(paid) => amount == paid
+    :handling(:dangerous_goods) => amount == rates.dangerous_goods
+    :handling(:dry_ice) => amount == rates.dry_ice
+    :handling(:oversize) => amount == rates.oversize
+    :handling(:saturday_delivery) => amount == rates.saturday_delivery
+  }
+}
+
 pub fn price(item: Item, weight: Grams, rates: Rates) -> Money {
+  claim is_contract_price(result, item, weight, rates)
   claim if item is :duty(paid) { result == paid }
   claim result >= 0
   claim never panics
