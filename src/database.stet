@@ -199,5 +199,55 @@ pub Migrations is db.Schema {
         create index on refusal (charge_id)
         """,
     ),
+
+    // The rules from here on check a row once, as it's added, and then keep it and the rows that it
+    // was checked against from changing. That costs less than `always`, which would also look for
+    // lines to check at each new waybill and contract.
+
+    // ## Who is billed
+    db_rules.on_insert(
+      "role_matches_waybill",
+      "line",
+      """
+        new.role = (
+          select case new.account_id
+            when shipment.sender_id then 'sender'
+            when shipment.receiver_id then 'receiver'
+            else 'third_party' end
+          from charge join shipment on shipment.id = charge.shipment_id
+          where charge.id = new.charge_id)
+        """,
+    ),
+    db_rules.on_insert(
+      "payer_is_next_in_turn",
+      "line",
+      """
+        (new.account_id, new.is_rebill) = (
+          select payer.id, payer.turn > 1
+          from charge join shipment on shipment.id = charge.shipment_id, lateral (values
+            (1, case charge.kind
+              when 'transport' then shipment.transport_payer_id
+              when 'duty' then shipment.duty_payer_id
+              when 'handling' then shipment.handling_payer_id end),
+            (2, case when charge.kind = 'duty' or exists (
+              select 1 from standing_authorization given
+              where given.account_id = shipment.receiver_id and given.kind = charge.kind
+                and (given.sender_id is null or given.sender_id = shipment.sender_id)
+                and given.granted_at <= shipment.shipped_at
+                and (given.revoked_at is null or shipment.shipped_at < given.revoked_at)
+            ) then shipment.receiver_id end),
+            (3, shipment.sender_id)
+          ) payer (turn, id)
+          where charge.id = new.charge_id and payer.id is not null and not exists (
+            select 1 from line
+            where line.charge_id = new.charge_id and line.account_id = payer.id
+              and line.id < new.id and line.status = 'credited')
+          order by payer.turn limit 1)
+        """,
+    ),
+    db_rules.on_update("shipment_is_final", "shipment", "false"),
+    db_rules.on_delete("shipment_is_kept", "shipment", "false"),
+    db_rules.on_update("charge_is_final", "charge", "false"),
+    db_rules.on_delete("charge_is_kept", "charge", "false"),
   ]
 }

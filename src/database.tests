@@ -2,7 +2,8 @@
 import keys { KeyChecks }
 import sql
 import server/scenarios
-import ./scene { charge, issue, open_account, refuse, ship, with_server }
+import ./pricing { Money }
+import ./scene { Customer, authorize, charge, issue, open_account, refuse, ship, with_server }
 
 with scenarios
 with Keys, KeyChecks = scene.fake_keys()
@@ -44,5 +45,130 @@ test "the database refuses a write that breaks a rule" {
     ]
 
     for (rule, statement) in writes { expect refusal_of(statement).contains(rule) }
+  })
+}
+
+// ## Writing as a careless route might
+// Each test below spoils a good write in one way at a time, and ends by saving the good one.
+
+// Account n pays n times 1.00 for dry ice. The last is on no waybill.
+fn open_accounts() -> (Customer, Customer, Customer, Customer) {
+  (open_account("ann", 10), open_account("bo", 20), open_account("cy", 30), open_account("di", 40))
+}
+
+data NewLine {
+  account_id: Int,
+  role: Text,
+  contract_id: Int,
+  amount: Money,
+  authorization_id: Int? = none,
+  is_rebill: Bool = false,
+}
+
+fn dry_ice_line(payer: Customer, role: Str, is_rebill: Bool = false) -> NewLine {
+  amount = Money.units(payer.id * 100)
+  NewLine { account_id: payer.id, role, contract_id: payer.id, amount, is_rebill }
+}
+
+// Adds a dry ice charge to the parcel, with this as its first line.
+fn NewLine.bill(self, parcel: Int) -> Sql {
+  """
+    with added as (
+      insert into charge (shipment_id, kind, service) values ({parcel}, 'handling', 'dry_ice')
+      returning id)
+    insert into line (
+      charge_id, account_id, role, contract_id, authorization_id, amount, is_rebill, status)
+    select id, {@account_id}, {@role}, {@contract_id}, {@authorization_id}, {@amount}, {@is_rebill},
+      'pending'
+    from added
+    """
+}
+
+// Upholds a refusal of the other line, and adds this one in its place.
+fn NewLine.rebill(self, line_id: Int) -> Sql {
+  """
+    with credited as (update line set status = 'credited' where id = {line_id} returning *),
+    refused as (
+      insert into refusal (
+        line_id, charge_id, account_id, invoice_id, reason, verdict, credit, refused_at, refused_by)
+      select credited.id, charge_id, account_id, invoice_id, 'No', 'upheld', amount, now(), app_user.id
+      from credited join app_user using (account_id))
+    insert into line (
+      charge_id, account_id, role, contract_id, authorization_id, amount, is_rebill, status)
+    select charge_id, {@account_id}, {@role}, {@contract_id}, {@authorization_id}, {@amount},
+      {@is_rebill}, 'pending'
+    from credited
+    """
+}
+
+fn expect_each_breaks(writes: List<(Text, Sql)>) {
+  for (rule, statement) in writes { expect refusal_of(statement).contains(rule) }
+}
+
+// ## Who is billed
+
+test "a charge's first line is for the named account, in the role that the waybill gives it" {
+  with_server(() => {
+    (ann, bo, cy, di) = open_accounts()
+    prepaid = ship(ann, named: ann, receiver_id: bo.id)
+    collect = ship(ann, named: bo, receiver_id: bo.id)
+    on_cy = ship(ann, named: cy, receiver_id: bo.id)
+    to_itself = ship(ann, named: ann, receiver_id: ann.id)
+
+    expect_each_breaks([
+      ("role_matches_waybill", dry_ice_line(ann, "third_party").bill(prepaid)),
+      ("role_matches_waybill", dry_ice_line(ann, "receiver").bill(to_itself)),
+      ("role_matches_waybill", dry_ice_line(bo, "third_party").bill(collect)),
+      ("role_matches_waybill", dry_ice_line(cy, "sender").bill(on_cy)),
+      ("role_matches_waybill", dry_ice_line(di, "sender").bill(prepaid)),
+      ("payer_is_next_in_turn", dry_ice_line(di, "third_party").bill(on_cy)),
+      ("payer_is_next_in_turn", dry_ice_line(ann, "sender").bill(on_cy)),
+      ("payer_is_next_in_turn", dry_ice_line(ann, "sender", is_rebill: true).bill(prepaid)),
+    ])
+
+    scene.execute(dry_ice_line(ann, "sender").bill(prepaid))
+    scene.execute(dry_ice_line(ann, "sender").bill(to_itself))
+    scene.execute(dry_ice_line(bo, "receiver").bill(collect))
+    scene.execute(dry_ice_line(cy, "third_party").bill(on_cy))
+  })
+}
+
+test "a refused charge can only move to the next responsible party" {
+  with_server(() => {
+    (ann, bo, cy, di) = open_accounts()
+    _ = charge(ship(ann, named: cy, receiver_id: bo.id), scene.dry_ice)  // Line 1
+    authorization_id = authorize(bo, :handling)
+    _ = charge(ship(ann, named: cy, receiver_id: bo.id), scene.dry_ice)  // Line 2
+    _ = issue(cy)
+
+    to_sender = dry_ice_line(ann, "sender", is_rebill: true)
+    to_receiver = dry_ice_line(bo, "receiver", is_rebill: true)
+    expect_each_breaks([
+      ("payer_is_next_in_turn", to_receiver.rebill(1)),
+      ("payer_is_next_in_turn", to_sender.rebill(2)),
+      ("payer_is_next_in_turn", dry_ice_line(di, "third_party", is_rebill: true).rebill(1)),
+      ("payer_is_next_in_turn", NewLine { ..to_sender, is_rebill: false }.rebill(1)),
+    ])
+
+    scene.execute(to_sender.rebill(1))
+    scene.execute(NewLine { ..to_receiver, authorization_id }.rebill(2))
+  })
+}
+
+// A foreign key lets a row be deleted if one with its id is added in the same statement.
+test "a waybill or a charge can't be changed under its lines" {
+  with_server(() => {
+    (ann, _, cy, _) = open_accounts()
+    _ = charge(ship(ann, named: cy), scene.dry_ice)
+    expect_each_breaks([
+      ("shipment_is_final", "update shipment set sender_id = {cy.id}"),
+      ("shipment_is_final", "update shipment set weight_grams = 1"),
+      (
+        "shipment_is_kept",
+        "with x as (delete from shipment returning *) insert into shipment table x",
+      ),
+      ("charge_is_final", "update charge set service = 'oversize'"),
+      ("charge_is_kept", "with x as (delete from charge returning *) insert into charge table x"),
+    ])
   })
 }
