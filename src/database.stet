@@ -249,5 +249,41 @@ pub Migrations is db.Schema {
     db_rules.on_delete("shipment_is_kept", "shipment", "false"),
     db_rules.on_update("charge_is_final", "charge", "false"),
     db_rules.on_delete("charge_is_kept", "charge", "false"),
+
+    // ## At what price
+    db_rules.on_insert(
+      "priced_by_contract_in_force",
+      "line",
+      """
+        (new.contract_id, new.amount) = (
+          select contract.id, case coalesce(charge.service, charge.kind)
+            when 'transport' then contract.transport_base
+              + contract.transport_per_kg * ceil(shipment.weight_grams / 1000.0)
+            when 'duty' then charge.duty_paid
+            when 'dangerous_goods' then contract.dangerous_goods
+            when 'dry_ice' then contract.dry_ice
+            when 'oversize' then contract.oversize
+            when 'saturday_delivery' then contract.saturday_delivery end
+          from charge join shipment on shipment.id = charge.shipment_id, contract
+          where charge.id = new.charge_id and contract.account_id = new.account_id
+            and (contract.starts_at is null or contract.starts_at <= shipment.shipped_at)
+          order by contract.starts_at desc nulls last, contract.id desc limit 1)
+        """,
+    ),
+    db_rules.on_update(
+      "line_keeps_its_terms",
+      "line",
+      """
+        (new.id, new.contract_id, new.authorization_id, new.is_rebill)
+          is not distinct from (old.id, old.contract_id, old.authorization_id, old.is_rebill)
+        """,
+    ),
+    db_rules.on_update("contract_is_final", "contract", "false"),
+    db_rules.on_delete("contract_is_kept", "contract", "false"),
+    db_rules.always(
+      "one_opening_contract",
+      "account",
+      "(select count(*) from contract where account_id = account.id and starts_at is null) = 1",
+    ),
   ]
 }

@@ -1,9 +1,11 @@
 // The database keeps the rules itself, so that they hold for any route that's added later.
 import keys { KeyChecks }
 import sql
-import server/scenarios
-import ./pricing { Money }
-import ./scene { Customer, authorize, charge, issue, open_account, refuse, ship, with_server }
+import server/scenarios { wait }
+import ./pricing { Kind, Money, Service }
+import ./scene {
+  Customer, authorize, change_rates, charge, issue, open_account, refuse, ship, with_server,
+}
 
 with scenarios
 with Keys, KeyChecks = scene.fake_keys()
@@ -70,11 +72,12 @@ fn dry_ice_line(payer: Customer, role: Str, is_rebill: Bool = false) -> NewLine 
   NewLine { account_id: payer.id, role, contract_id: payer.id, amount, is_rebill }
 }
 
-// Adds a dry ice charge to the parcel, with this as its first line.
-fn NewLine.bill(self, parcel: Int) -> Sql {
+// Adds a charge to the parcel, with this as its first line. With no service, it's for transport.
+fn NewLine.bill(self, parcel: Int, service: Service? = :dry_ice) -> Sql {
+  kind: Kind = if service is none { :transport } else { :handling }
   """
     with added as (
-      insert into charge (shipment_id, kind, service) values ({parcel}, 'handling', 'dry_ice')
+      insert into charge (shipment_id, kind, service) values ({parcel}, {kind}, {service})
       returning id)
     insert into line (
       charge_id, account_id, role, contract_id, authorization_id, amount, is_rebill, status)
@@ -169,6 +172,79 @@ test "a waybill or a charge can't be changed under its lines" {
       ),
       ("charge_is_final", "update charge set service = 'oversize'"),
       ("charge_is_kept", "with x as (delete from charge returning *) insert into charge table x"),
+    ])
+  })
+}
+
+// ## At what price
+
+test "a line can't be a cent off its contract's price" {
+  with_server(() => {
+    (ann, bo, _, _) = open_accounts()
+    parcel = ship(ann, named: bo)
+    prices: List<(Service?, Money)> = [
+      (none, 22.00),
+      (:dangerous_goods, 40.00),
+      (:dry_ice, 2.00),
+      (:oversize, 30.00),
+      (:saturday_delivery, 16.00),
+    ]
+
+    for (service, price) in prices {
+      line = NewLine { account_id: bo.id, role: "third_party", contract_id: bo.id, amount: price }
+      for amount in [price - 0.01, price + 0.01, 0, 999.00] {
+        expect refusal_of(NewLine { ..line, amount }.bill(parcel, service))
+          .contains("priced_by_contract_in_force")
+      }
+
+      scene.execute(line.bill(parcel, service))
+    }
+  })
+}
+
+test "a rebilled line is at the new payer's rates, as they were when the parcel was shipped" {
+  with_server(() => {
+    (ann, _, cy, _) = open_accounts()
+    shipped_at = Clock.now() + 1m
+    corrected = change_rates(ann, 50, shipped_at).int_at("id")
+    in_force = change_rates(ann, 60, shipped_at).int_at("id")
+    later = change_rates(ann, 70, shipped_at + 1ms).int_at("id")
+    wait(2m)
+    _ = (charge(ship(ann, named: cy, at: shipped_at), scene.dry_ice), issue(cy))
+
+    line = dry_ice_line(ann, "sender", is_rebill: true)
+    wrong_terms: List<(Int, Money)> = [
+      (line.contract_id, 1.00),
+      (corrected, 5.00),
+      (later, 7.00),
+      (in_force, 3.00),
+    ]
+    for (contract_id, amount) in wrong_terms {
+      expect refusal_of(NewLine { ..line, contract_id, amount }.rebill(1))
+        .contains("priced_by_contract_in_force")
+    }
+
+    scene.execute(NewLine { ..line, contract_id: in_force, amount: 6.00 }.rebill(1))
+  })
+}
+
+test "a contract can't be edited, or swapped for another under its lines" {
+  with_server(() => {
+    ann = open_account("ann")
+    _ = (charge(ship(ann, named: ann), scene.dry_ice), change_rates(ann, 50, Clock.now() + 1h))
+    expect_each_breaks([
+      ("contract_is_final", "update contract set dry_ice = 999 where id = 1"),
+      ("contract_is_final", "update contract set starts_at = '2020-01-01' where id = 2"),
+      ("contract_is_kept", "delete from contract where id = 2"),
+      ("one_opening_contract", "insert into account (name, refusal_days) values ('Bo', 30)"),
+      ("one_opening_contract", "insert into contract values (3, 1, null, 9, 9, 9, 9, 9, 9)"),
+      (
+        "line_keeps_its_terms",
+        """
+          with issued as (insert into invoice values (1, 1, now(), now() + {720h}, 1.00))
+          update line set status = 'invoiced', invoice_id = 1, contract_id = 2
+          """,
+      ),
     ])
   })
 }
