@@ -43,7 +43,8 @@ test "an account's grants have a daily quota" {
     (ann, bo) = (open_account("ann"), open_account("bo"))
     scene.execute("""
       insert into standing_authorization (account_id, kind, granted_at, granted_by)
-      select {ann.id}, 'duty', now(), 1 from generate_series(1, 9999)
+      select account_id, 'duty', now(), id from app_user, generate_series(1, 9999)
+      where account_id = {ann.id}
       """)
 
     _ = authorize(ann, :duty)

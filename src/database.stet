@@ -200,9 +200,9 @@ pub Migrations is db.Schema {
         """,
     ),
 
-    // The rules from here on check a row once, as it's added, and then keep it and the rows that it
-    // was checked against from changing. That costs less than `always`, which would also look for
-    // lines to check at each new waybill and contract.
+    // Most rules from here on check a row once, as it's added, and then keep it and the rows that
+    // it was checked against from changing. That costs less than `always`, which would also look
+    // for lines to check at each new waybill and contract.
 
     // ## Who is billed
     db_rules.on_insert(
@@ -284,6 +284,41 @@ pub Migrations is db.Schema {
       "one_opening_contract",
       "account",
       "(select count(*) from contract where account_id = account.id and starts_at is null) = 1",
+    ),
+
+    // ## What was authorized
+    db_rules.on_insert(
+      "authorized_as_shipped",
+      "line",
+      """
+        new.authorization_id is not distinct from (
+          select min(given.id)
+          from charge join shipment on shipment.id = charge.shipment_id, standing_authorization given
+          where charge.id = new.charge_id
+            and given.account_id = new.account_id and given.kind = charge.kind
+            and (given.sender_id is null or given.sender_id = shipment.sender_id)
+            and given.granted_at <= shipment.shipped_at
+            and (given.revoked_at is null or shipment.shipped_at < given.revoked_at))
+        """,
+    ),
+    db_rules.on_update(
+      "authorization_only_ends",
+      "standing_authorization",
+      """
+        (new.id, new.account_id, new.kind, new.sender_id, new.granted_at, new.granted_by)
+          is not distinct from
+            (old.id, old.account_id, old.kind, old.sender_id, old.granted_at, old.granted_by)
+        and (old.revoked_at is null or new.revoked_at = old.revoked_at)
+        """,
+    ),
+    db_rules.on_delete("authorization_is_kept", "standing_authorization", "false"),
+    db.step("key_user_by_account", "alter table app_user add unique (account_id, id)"),
+    db.step(
+      "granted_by_own_holder",
+      """
+        alter table standing_authorization add constraint granted_by_own_holder
+          foreign key (account_id, granted_by) references app_user (account_id, id)
+        """,
     ),
   ]
 }

@@ -248,3 +248,50 @@ test "a contract can't be edited, or swapped for another under its lines" {
     ])
   })
 }
+
+// ## What was authorized
+
+test "a line names an authorization exactly when one covered its charge" {
+  with_server(() => {
+    (ann, bo, cy, _) = open_accounts()
+    revoked = authorize(cy, :handling)
+    _ = cy.holder.delete("/authorizations/{revoked}")
+    (other_kind, other_sender) = (authorize(cy, :duty), authorize(cy, :handling, sender_id: bo.id))
+    uncovered = ship(ann, named: cy)
+    wait(1s)
+    granted = authorize(cy, :handling, sender_id: ann.id)
+    covered = ship(ann, named: cy)
+
+    line = dry_ice_line(cy, "third_party")
+    for authorization_id in [revoked, other_kind, other_sender, granted] {
+      expect refusal_of(NewLine { ..line, authorization_id }.bill(uncovered))
+        .contains("authorized_as_shipped")
+    }
+
+    expect refusal_of(line.bill(covered)).contains("authorized_as_shipped")
+    scene.execute(line.bill(uncovered))
+    scene.execute(NewLine { ..line, authorization_id: granted }.bill(covered))
+  })
+}
+
+test "an authorization is its own holder's, and can only be ended" {
+  with_server(() => {
+    (ann, bo) = (open_account("ann"), open_account("bo"))  // Their holders are users 2 and 3.
+    _ = ann.holder.delete("/authorizations/{authorize(ann, :duty, sender_id: bo.id)}")
+    expect_each_breaks([
+      ("authorization_only_ends", "update standing_authorization set sender_id = null"),
+      ("authorization_only_ends", "update standing_authorization set kind = 'transport'"),
+      ("authorization_only_ends", "update standing_authorization set granted_at = '2020-01-01'"),
+      ("authorization_only_ends", "update standing_authorization set revoked_at = null"),
+      ("authorization_is_kept", "delete from standing_authorization"),
+    ])
+
+    for user_id in [1, 3] {
+      expect refusal_of("""
+        insert into standing_authorization (account_id, kind, granted_at, granted_by)
+        values ({ann.id}, 'duty', now(), {user_id})
+        """)
+        .contains("granted_by_own_holder")
+    }
+  })
+}
