@@ -320,5 +320,52 @@ pub Migrations is db.Schema {
           foreign key (account_id, granted_by) references app_user (account_id, id)
         """,
     ),
+
+    // ## The trail of refusals
+    db_rules.on_insert(
+      "deadline_is_the_accounts",
+      "invoice",
+      """
+        new.refuse_by = new.issued_at
+          + interval '24 hours' * (select refusal_days from account where id = new.account_id)
+        """,
+    ),
+    db_rules.on_update("invoice_is_final", "invoice", "false"),
+    db_rules.on_delete("invoice_is_kept", "invoice", "false"),
+    db_rules.on_insert(
+      "refusal_matches_line",
+      "refusal",
+      """
+        (new.charge_id, new.account_id, new.invoice_id)
+          = (select charge_id, account_id, invoice_id from line where id = new.line_id)
+        """,
+    ),
+    db.step(
+      "refused_by_own_holder",
+      """
+        alter table refusal add constraint refused_by_own_holder
+          foreign key (account_id, refused_by) references app_user (account_id, id)
+        """,
+    ),
+    // This asks the waybill who the sender is, since an older line's role was never checked.
+    db_rules.on_insert(
+      "verdict_follows_from_facts",
+      "refusal",
+      """
+        new.verdict = (
+          select case
+            when line.account_id = shipment.sender_id then 'last_resort'
+            when line.authorization_id is not null then 'authorized'
+            when new.refused_at > invoice.refuse_by then 'too_late'
+            else 'upheld' end
+          from line
+            join invoice on invoice.id = line.invoice_id
+            join charge on charge.id = line.charge_id
+            join shipment on shipment.id = charge.shipment_id
+          where line.id = new.line_id)
+        """,
+    ),
+    db_rules.on_update("refusal_is_final", "refusal", "false"),
+    db_rules.on_delete("refusal_is_kept", "refusal", "false"),
   ]
 }

@@ -1,7 +1,9 @@
 // The database keeps the rules itself, so that they hold for any route that's added later.
+import json
 import keys { KeyChecks }
 import sql
 import server/scenarios { wait }
+import ./billing { Verdict }
 import ./pricing { Kind, Money, Service }
 import ./scene {
   Customer, authorize, change_rates, charge, issue, open_account, refuse, ship, with_server,
@@ -292,6 +294,127 @@ test "an authorization is its own holder's, and can only be ended" {
         values ({ann.id}, 'duty', now(), {user_id})
         """)
         .contains("granted_by_own_holder")
+    }
+  })
+}
+
+// ## The trail of refusals
+
+data NewRefusal {
+  line_id: Int,
+  charge_id: Int,
+  account_id: Int,
+  invoice_id: Int,
+  verdict: Verdict,
+  refused_at: Moment,
+  refused_by: Int,
+}
+
+// Invoices the payer for the dry ice on a parcel of Ann's, and returns a refusal of that line at
+// the very moment of its deadline.
+fn last_moment_refusal(ann: Customer, payer: Customer, verdict: Verdict) -> NewRefusal {
+  added = scene.post_charge(ship(ann, named: payer), scene.dry_ice)
+  invoice = issue(payer)
+  NewRefusal {
+    line_id: added.int_at("lines.0.id"),
+    charge_id: added.int_at("id"),
+    account_id: payer.id,
+    invoice_id: invoice.int_at("id"),
+    verdict,
+    refused_at: json.decode<Moment>(invoice.json_at("refuse_by")),
+    refused_by: payer.id + 1,  // User 1 is the admin.
+  }
+}
+
+// If it's upheld, this also credits the line and rebills Ann.
+fn NewRefusal.save(self) -> Sql {
+  is_upheld = @verdict == :upheld
+  """
+    with credited as (
+      update line set status = 'credited' where id = {@line_id} and {is_upheld} returning *),
+    rebilled as (
+      insert into line (charge_id, account_id, role, contract_id, amount, is_rebill, status)
+      select charge_id, 1, 'sender', 1, 1.00, true, 'pending' from credited)
+    insert into refusal (
+      line_id, charge_id, account_id, invoice_id, reason, verdict, credit, refused_at, refused_by)
+    values (
+      {@line_id}, {@charge_id}, {@account_id}, {@invoice_id}, 'No', {@verdict},
+      (select coalesce(sum(amount), 0) from credited), {@refused_at}, {@refused_by})
+    """
+}
+
+test "a refusal can only have the verdict that its waybill, authorization and deadline give" {
+  with_server(() => {
+    (ann, bo, cy, _) = open_accounts()
+    _ = authorize(bo, :handling)
+    var late = last_moment_refusal(ann, cy, :too_late)
+    late.refused_at += 1us
+    refusals = [
+      last_moment_refusal(ann, ann, :last_resort),
+      last_moment_refusal(ann, bo, :authorized),
+      last_moment_refusal(ann, cy, :upheld),
+      late,
+    ]
+
+    for refusal in refusals {
+      for verdict in Verdict.all.filter(other => other != refusal.verdict) {
+        releases_sender = refusal.account_id == ann.id and verdict == :upheld
+        rule = if releases_sender {
+          "sender_is_never_released"
+        } else {
+          "verdict_follows_from_facts"
+        }
+
+        expect refusal_of(NewRefusal { ..refusal, verdict }.save()).contains(rule)
+      }
+
+      scene.execute(refusal.save())
+    }
+  })
+}
+
+test "a refusal is of its own line's charge and invoice, by its own account's holder" {
+  with_server(() => {
+    (ann, _, cy, _) = open_accounts()
+    own = last_moment_refusal(ann, ann, :last_resort)
+    NewRefusal { charge_id, account_id, invoice_id, refused_by, .. } =
+      last_moment_refusal(ann, cy, :upheld)
+    expect_each_breaks([
+      ("refusal_matches_line", NewRefusal { ..own, account_id, refused_by }.save()),
+      ("refusal_matches_line", NewRefusal { ..own, charge_id }.save()),
+      ("refusal_matches_line", NewRefusal { ..own, invoice_id }.save()),
+      ("refused_by_own_holder", NewRefusal { ..own, refused_by }.save()),
+      ("refused_by_own_holder", NewRefusal { ..own, refused_by: 1 }.save()),
+    ])
+
+    scene.execute(own.save())
+  })
+}
+
+test "neither a refusal nor the deadline that it was judged by can be changed or removed" {
+  with_server(() => {
+    (ann, cy) = (open_account("ann"), open_account("cy"))
+    id = charge(ship(ann, named: cy))
+    _ = (issue(cy), refuse(cy, id), issue(ann), refuse(ann, id))
+    _ = charge(ship(ann, named: ann), scene.dry_ice)  // Line 3 is pending.
+    expect_each_breaks([
+      ("refusal_is_kept", "delete from refusal where verdict <> 'upheld'"),
+      ("refusal_is_final", "update refusal set refused_at = '2099-01-01' where verdict = 'upheld'"),
+      ("refusal_is_final", "update refusal set account_id = 1, refused_by = 2 where id = 1"),
+      ("refusal_is_final", "update refusal set reason = 'Never mind'"),
+      ("invoice_is_final", "update invoice set refuse_by = issued_at"),
+      (
+        "invoice_is_kept",
+        "with x as (delete from invoice returning *) insert into invoice table x",
+      ),
+    ])
+
+    for time_to_refuse in [720h - 1us, 720h + 1us] {
+      expect refusal_of("""
+        with issued as (insert into invoice values (3, 1, now(), now() + {time_to_refuse}, 1.00))
+        update line set status = 'invoiced', invoice_id = 3 where id = 3
+        """)
+        .contains("deadline_is_the_accounts")
     }
   })
 }
