@@ -200,76 +200,13 @@ pub Migrations is db.Schema {
         """,
     ),
 
-    // Most rules from here on check a row once, as it's added, and then keep it and the rows that
-    // it was checked against from changing. That costs less than `always`, which would also look
-    // for lines to check at each new waybill and contract.
-
-    // ## Who is billed
-    db_rules.on_insert(
-      "role_matches_waybill",
-      "line",
-      """
-        new.role = (
-          select case new.account_id
-            when shipment.sender_id then 'sender'
-            when shipment.receiver_id then 'receiver'
-            else 'third_party' end
-          from charge join shipment on shipment.id = charge.shipment_id
-          where charge.id = new.charge_id)
-        """,
-    ),
-    db_rules.on_insert(
-      "payer_is_next_in_turn",
-      "line",
-      """
-        (new.account_id, new.is_rebill) = (
-          select payer.id, payer.turn > 1
-          from charge join shipment on shipment.id = charge.shipment_id, lateral (values
-            (1, case charge.kind
-              when 'transport' then shipment.transport_payer_id
-              when 'duty' then shipment.duty_payer_id
-              when 'handling' then shipment.handling_payer_id end),
-            (2, case when charge.kind = 'duty' or exists (
-              select 1 from standing_authorization given
-              where given.account_id = shipment.receiver_id and given.kind = charge.kind
-                and (given.sender_id is null or given.sender_id = shipment.sender_id)
-                and given.granted_at <= shipment.shipped_at
-                and (given.revoked_at is null or shipment.shipped_at < given.revoked_at)
-            ) then shipment.receiver_id end),
-            (3, shipment.sender_id)
-          ) payer (turn, id)
-          where charge.id = new.charge_id and payer.id is not null and not exists (
-            select 1 from line
-            where line.charge_id = new.charge_id and line.account_id = payer.id
-              and line.id < new.id and line.status = 'credited')
-          order by payer.turn limit 1)
-        """,
-    ),
+    // ## What lines and refusals rest on
+    // The triggers below check each of those just once, so none of this may change afterward.
     db_rules.on_update("shipment_is_final", "shipment", "false"),
     db_rules.on_delete("shipment_is_kept", "shipment", "false"),
     db_rules.on_update("charge_is_final", "charge", "false"),
     db_rules.on_delete("charge_is_kept", "charge", "false"),
 
-    // ## At what price
-    db_rules.on_insert(
-      "priced_by_contract_in_force",
-      "line",
-      """
-        (new.contract_id, new.amount) = (
-          select contract.id, case coalesce(charge.service, charge.kind)
-            when 'transport' then contract.transport_base
-              + contract.transport_per_kg * ceil(shipment.weight_grams / 1000.0)
-            when 'duty' then charge.duty_paid
-            when 'dangerous_goods' then contract.dangerous_goods
-            when 'dry_ice' then contract.dry_ice
-            when 'oversize' then contract.oversize
-            when 'saturday_delivery' then contract.saturday_delivery end
-          from charge join shipment on shipment.id = charge.shipment_id, contract
-          where charge.id = new.charge_id and contract.account_id = new.account_id
-            and (contract.starts_at is null or contract.starts_at <= shipment.shipped_at)
-          order by contract.starts_at desc nulls last, contract.id desc limit 1)
-        """,
-    ),
     db_rules.on_update(
       "line_keeps_its_terms",
       "line",
@@ -286,21 +223,6 @@ pub Migrations is db.Schema {
       "(select count(*) from contract where account_id = account.id and starts_at is null) = 1",
     ),
 
-    // ## What was authorized
-    db_rules.on_insert(
-      "authorized_as_shipped",
-      "line",
-      """
-        new.authorization_id is not distinct from (
-          select min(given.id)
-          from charge join shipment on shipment.id = charge.shipment_id, standing_authorization given
-          where charge.id = new.charge_id
-            and given.account_id = new.account_id and given.kind = charge.kind
-            and (given.sender_id is null or given.sender_id = shipment.sender_id)
-            and given.granted_at <= shipment.shipped_at
-            and (given.revoked_at is null or shipment.shipped_at < given.revoked_at))
-        """,
-    ),
     db_rules.on_update(
       "authorization_only_ends",
       "standing_authorization",
@@ -321,7 +243,6 @@ pub Migrations is db.Schema {
         """,
     ),
 
-    // ## The trail of refusals
     db_rules.on_insert(
       "deadline_is_the_accounts",
       "invoice",
@@ -347,25 +268,107 @@ pub Migrations is db.Schema {
           foreign key (account_id, refused_by) references app_user (account_id, id)
         """,
     ),
-    // This asks the waybill who the sender is, since an older line's role was never checked.
-    db_rules.on_insert(
-      "verdict_follows_from_facts",
-      "refusal",
-      """
-        new.verdict = (
-          select case
-            when line.account_id = shipment.sender_id then 'last_resort'
-            when line.authorization_id is not null then 'authorized'
-            when new.refused_at > invoice.refuse_by then 'too_late'
-            else 'upheld' end
-          from line
-            join invoice on invoice.id = line.invoice_id
-            join charge on charge.id = line.charge_id
-            join shipment on shipment.id = charge.shipment_id
-          where line.id = new.line_id)
-        """,
-    ),
     db_rules.on_update("refusal_is_final", "refusal", "false"),
     db_rules.on_delete("refusal_is_kept", "refusal", "false"),
+
+    // ## Each new line and verdict, worked out again from the saved rows
+    // These are plain triggers, because db_rules has all writers take turns if a rule joins one
+    // table through another. A connection keeps its plans, so the settings stop it from planning a
+    // scan while the tables are small.
+    db.step(
+      "check_new_line",
+      """
+        create function check_new_line() returns trigger language plpgsql
+          set search_path from current set enable_seqscan = off set jit = off
+        as $$
+        declare
+          item charge;
+          waybill shipment;
+          terms contract;
+          named_id bigint;
+          payer_id bigint;
+          released bigint[];
+          own_authorization bigint;
+          receiver_authorized boolean;
+          broken text;
+        begin
+          select * into strict item from charge where id = new.charge_id;
+          select * into strict waybill from shipment where id = item.shipment_id;
+          select * into strict terms from contract
+            where account_id = new.account_id and (starts_at is null or starts_at <= waybill.shipped_at)
+            order by starts_at desc nulls last, id desc limit 1;
+          select min(id) filter (where account_id = new.account_id),
+              bool_or(account_id = waybill.receiver_id)
+            into own_authorization, receiver_authorized from standing_authorization
+            where account_id in (new.account_id, waybill.receiver_id) and kind = item.kind
+              and (sender_id is null or sender_id = waybill.sender_id)
+              and granted_at <= waybill.shipped_at
+              and (revoked_at is null or waybill.shipped_at < revoked_at);
+          released := array(
+            select account_id from line
+            where charge_id = new.charge_id and status = 'credited' and id < new.id);
+
+          named_id := case item.kind
+            when 'transport' then waybill.transport_payer_id
+            when 'duty' then waybill.duty_payer_id
+            when 'handling' then waybill.handling_payer_id end;
+          payer_id := case
+            when named_id <> all(released) then named_id
+            when waybill.receiver_id <> all(released) and (item.kind = 'duty' or receiver_authorized)
+              then waybill.receiver_id
+            else waybill.sender_id end;
+
+          broken := case
+            when new.role <> case new.account_id
+                when waybill.sender_id then 'sender'
+                when waybill.receiver_id then 'receiver'
+                else 'third_party' end
+              then 'role_matches_waybill'
+            when (new.account_id, new.is_rebill) <> (payer_id, cardinality(released) > 0)
+              then 'payer_is_next_in_turn'
+            when new.authorization_id is distinct from own_authorization
+              then 'authorized_as_shipped'
+            when (new.contract_id, new.amount) is distinct from (terms.id,
+              case coalesce(item.service, item.kind)
+                when 'transport'
+                  then terms.transport_base + terms.transport_per_kg * ceil(waybill.weight_grams / 1000.0)
+                when 'duty' then item.duty_paid
+                when 'dangerous_goods' then terms.dangerous_goods
+                when 'dry_ice' then terms.dry_ice
+                when 'oversize' then terms.oversize
+                when 'saturday_delivery' then terms.saturday_delivery end)
+              then 'priced_by_contract_in_force' end;
+          if broken is not null then raise check_violation using constraint = broken; end if;
+          return null;
+        end $$;
+        create constraint trigger check_new_line after insert on line
+          deferrable initially deferred for each row execute function check_new_line()
+        """,
+    ),
+    // This asks the waybill who the sender is, since an older line's role was never checked.
+    db.step(
+      "check_new_verdict",
+      """
+        create function check_new_verdict() returns trigger language plpgsql
+          set search_path from current set enable_seqscan = off set jit = off
+        as $$ begin
+          if new.verdict is distinct from (
+            select case
+              when line.account_id = shipment.sender_id then 'last_resort'
+              when line.authorization_id is not null then 'authorized'
+              when new.refused_at > invoice.refuse_by then 'too_late'
+              else 'upheld' end
+            from line
+              join invoice on invoice.id = line.invoice_id
+              join charge on charge.id = line.charge_id
+              join shipment on shipment.id = charge.shipment_id
+            where line.id = new.line_id)
+          then raise check_violation using constraint = 'verdict_follows_from_facts'; end if;
+          return null;
+        end $$;
+        create constraint trigger check_new_verdict after insert on refusal
+          deferrable initially deferred for each row execute function check_new_verdict()
+        """,
+    ),
   ]
 }
