@@ -2,7 +2,7 @@
 import keys { KeyChecks }
 import tasks
 import server/scenarios
-import ./scene { charge, history, issue, open_account, ship, with_server }
+import ./scene { charge, history, issue, open_account, ship, staff, with_server }
 
 with scenarios
 with Keys, KeyChecks = scene.fake_keys()
@@ -39,9 +39,86 @@ test "a refusal is credited and rebilled once, whatever fails" {
     _ = issue(cy)
 
     holder = cy.holder.with_header("idempotency-key", "k")
-    _ = simulate(() => holder.post("/lines/1/refusal", refusal))
+    first_try = simulate(() => holder.post("/lines/1/refusal", refusal))
+    if holder.get("/refusals").int_at("items.size") == 0 {
+      expect first_try.end is not :status(201)
+      expect history(id) == ["{cy.id} third_party 32.00 invoiced"]
+    }
+
     expect holder.post("/lines/1/refusal", refusal).text_at("verdict") == "upheld"
     expect history(id) == ["{cy.id} third_party 32.00 credited", "{ann.id} sender 12.00 pending"]
     expect scene.balance(cy) == 0
+  })
+}
+
+test "a charge is recorded once, and never without its payer, whatever fails" {
+  set_time_limit(5m)
+  with_server(() => {
+    (ann, cy) = (open_account("ann", 10), open_account("cy", 30))
+    path = "/shipments/{ship(ann, named: cy)}/charges"
+    billed: List<Text> = ["{cy.id} third_party 17.43 pending"]
+
+    clerk = staff().with_header("idempotency-key", "k")
+    first_try = simulate(() => clerk.post(path, scene.duty))
+    saved = staff().get(path)
+    if first_try.end is :status(201) or saved.int_at("items.size") > 0 {
+      expect history(saved.int_at("items.0.id")) == billed
+    }
+
+    id = clerk.post(path, scene.duty).int_at("id")
+    expect history(id) == billed and scene.seeking_payer() == [id]
+  })
+}
+
+test "an invoice is issued once, with all of its lines or not at all, whatever fails" {
+  set_time_limit(5m)
+  with_server(() => {
+    ann = open_account("ann", 10)
+    parcel = ship(ann, named: ann)
+    ids: List<Int> = [charge(parcel), charge(parcel, scene.duty)]
+    path = "/accounts/{ann.id}/invoices"
+
+    clerk = staff().with_header("idempotency-key", "k")
+    first_try = simulate(() => clerk.post(path, ""))
+    was_issued = ann.holder.get("/invoices").int_at("items.size") > 0
+    if was_issued {
+      expect scene.seeking_payer().is_empty() and scene.balance(ann) == 29.43
+    } else {
+      expect scene.seeking_payer() == ids and first_try.end is not :status(201)
+    }
+
+    // This gives the retry something to put on a second invoice, if it's taken for a new request.
+    latecomer = charge(parcel, scene.dry_ice)
+    expect clerk.post(path, "").json_at("total") == if was_issued { "29.43" } else { "30.43" }
+    expect ann.holder.get("/invoices").int_at("items.size") == 1
+    expect scene.seeking_payer().has(latecomer) == was_issued
+  })
+}
+
+test "a charge and a rebill that race two invoices each end up on just one" {
+  set_time_limit(5m)
+  with_server(() => {
+    (ann, cy) = (open_account("ann", 10), open_account("cy", 30))
+    _ = (charge(ship(ann, named: cy)), issue(cy))
+    parcel = ship(ann, named: ann)
+    _ = charge(parcel, scene.dry_ice)
+
+    replies = simulate(only: [], () => tasks.map_index(4, at => match at {
+      0 => cy.holder.post("/lines/1/refusal", refusal)
+      1 => scene.post_charge(parcel, scene.duty)
+      else => issue(ann)
+    }))
+
+    expect replies[0].text_at("verdict") == "upheld" and replies[1].status() == 201
+
+    var billed = List<Text>()
+    for invoice in [replies[2], replies[3], issue(ann)] {
+      if invoice.contains("nothing_to_invoice") { continue }
+      lines = ann.holder.get("/invoices/{invoice.int_at("id")}/lines")
+      for at in 0..lines.int_at("items.size") { billed.push(lines.json_at("items.{at}.amount")) }
+    }
+
+    expect billed.sorted() == ["1.00", "12.00", "17.43"]
+    expect scene.balance(cy) == 0 and scene.balance(ann) == 30.43
   })
 }
