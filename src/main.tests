@@ -1,7 +1,9 @@
 // Tests of the whole service, against a plain model and for keeping customers apart.
 import keys { KeyChecks }
 import server/access_test
-import server/scenarios
+import server/request_search
+import server/scenarios { Reply }
+import server/two_worlds
 import ./pricing { Kind, Money }
 import ./scene {
   Customer, authorize, charge, issue, open_account, refuse, ship, staff, with_server,
@@ -107,6 +109,7 @@ fn set_up_customer(name: Str) -> access_test.Customer {
   (customer, sender) = (open_account(name), open_account("{name}'s supplier"))
   _ = (authorize(customer, :handling), authorize(customer, :handling, sender_id: sender.id))
   _ = scene.change_rates(customer, 11)
+  _ = ship(sender, named: customer)  // This one can still be charged for transport.
   parcel = ship(sender, named: customer)
   for body in [scene.transport, scene.duty, scene.dry_ice] {
     id = charge(parcel, body)
@@ -127,4 +130,64 @@ test "each route keeps customers apart" {
   access_test.run(with_server, set_up_customer, [
     :shared_input("POST /authorizations", "sender_id"),  // A holder may authorize any sender.
   ])
+}
+
+// The search only sends requests as `people`, and most writes are for staff.
+fn set_up_search(name: Str) -> access_test.Customer {
+  (customer, sender) = (open_account(name), open_account("{name}'s supplier"))
+  parcel = ship(sender, named: customer, receiver_id: customer.id)
+  id = charge(parcel, scene.duty)
+  _ = (charge(parcel), authorize(customer, :handling), issue(customer), refuse(customer, id))
+  access_test.Customer { people: [staff(), customer.holder, sender.holder] }
+}
+
+test "no request breaks a rule of the database's, or gets a 500" (seed: request_search.Seed) {
+  set_time_limit(10m)
+  request_search.run(with_server, seed, set_up_search, requests: 150)
+}
+
+// ## Secrets
+// Each scene is played with two versions of a secret, and others have to get the same replies in
+// both.
+
+// Bills a parcel to the third party, who refuses it all. Its duty ends up on the receiver's
+// invoice, and the rest on the sender's. Returns the third party's refusals.
+fn pass_through(third_party: Customer, sender: Customer, receiver: Customer) -> Reply {
+  parcel = ship(sender, named: third_party, receiver_id: receiver.id)
+  ids = [scene.transport, scene.duty, scene.dry_ice].map(body => charge(parcel, body))
+  _ = issue(third_party)
+  for id in ids {
+    expect refuse(third_party, id).text_at("verdict") == "upheld"
+  }
+
+  _ = (issue(sender), issue(receiver))
+  third_party.holder.get("/refusals")
+}
+
+test "the next payers can't tell what the one who refused was charged" {
+  set_time_limit(5m)
+  two_worlds.run(with_server, worlds => {
+    (ann, bo, cy) = (open_account("ann"), open_account("bo"), open_account("cy"))
+    _ = worlds.secretly_either(
+      cy.holder,
+      [ann.holder, bo.holder],
+      () => scene.change_rates(cy, 5),
+      () => scene.change_rates(cy, 70),
+    )
+    _ = pass_through(cy, ann, bo)
+  })
+}
+
+test "the next payers can't tell who was billed before them" {
+  set_time_limit(5m)
+  two_worlds.run(with_server, worlds => {
+    (ann, bo) = (open_account("ann"), open_account("bo"))
+    (cy, di) = (open_account("cy"), open_account("di"))
+    _ = worlds.secretly_either(
+      cy.holder,
+      [ann.holder, bo.holder],
+      () => pass_through(cy, ann, bo),
+      () => pass_through(di, ann, bo),
+    )
+  })
 }
