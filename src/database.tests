@@ -2,8 +2,11 @@
 import json
 import keys { KeyChecks }
 import sql
+import server/db { Schema }
 import server/scenarios { wait }
+import server/test_db
 import ./billing { Verdict }
+import ./main
 import ./pricing { Kind, Money, Service }
 import ./scene {
   Customer, authorize, change_rates, charge, issue, open_account, refuse, ship, with_server,
@@ -416,5 +419,42 @@ test "neither a refusal nor the deadline that it was judged by can be changed or
         """)
         .contains("deadline_is_the_accounts")
     }
+  })
+}
+
+// ## A database from before these rules
+
+const first_release_steps = 17
+
+// Ann sent the parcel. Line 1 is Cy's, and line 2 is Ann's but marks her as a third party.
+const older_rows: Sql = """
+  insert into account (name, refusal_days) values ('Ann', 30), ('Cy', 30);
+  insert into app_user (name, role, account_id) values ('Ann', 'holder', 1);
+  insert into contract values
+    (default, 1, null, 9, 9, 9, 1, 9, 9), (default, 2, null, 9, 9, 9, 2, 9, 9);
+  insert into shipment values (default, 'T0', 1, null, 1, 2, 1, 1500, now());
+  with charged as (insert into charge values
+    (default, 1, 'duty', 17.43, 'E1', null), (default, 1, 'handling', null, null, 'dry_ice')),
+  issued as (insert into invoice values
+    (default, 2, now(), now() + interval '720 hours', 17.43),
+    (default, 1, now(), now() + interval '720 hours', 1.00))
+  insert into line (charge_id, account_id, role, contract_id, amount, is_rebill, status, invoice_id)
+  values
+    (1, 2, 'third_party', 2, 17.43, false, 'invoiced', 1),
+    (2, 1, 'third_party', 1, 1.00, false, 'invoiced', 2)
+  """
+
+test "after an upgrade, an older line can be refused, but not a sender's with the wrong role" {
+  test_db.run(main.main, Migrations.steps[..first_release_steps], inserts: [older_rows], () => {
+    token = scene.staff().post("/accounts/2/holders", `{"name":"Cy"}`).text_at("token")
+    cy = Customer { id: 2, holder: scene.with_token("cy", token) }
+    expect refuse(cy, 1).text_at("verdict") == "upheld"
+    expect scene.history(1) == ["2 third_party 17.43 credited", "1 sender 17.43 pending"]
+
+    expect refusal_of("""
+      with credited as (update line set status = 'credited' where id = 2)
+      insert into refusal values (default, 2, 2, 1, 2, 'No', 'upheld', 1.00, now(), 2)
+      """)
+      .contains("verdict_follows_from_facts")
   })
 }
