@@ -275,6 +275,8 @@ pub Migrations is db.Schema {
     // These are plain triggers, because db_rules has all writers take turns if a rule joins one
     // table through another. A connection keeps its plans, so the settings stop it from planning a
     // scan while the tables are small.
+    // They raise db_rules' own code, so that a bug of ours gets a 500 and isn't blamed on the
+    // caller.
     db.step(
       "check_new_line",
       """
@@ -338,7 +340,7 @@ pub Migrations is db.Schema {
                 when 'oversize' then terms.oversize
                 when 'saturday_delivery' then terms.saturday_delivery end)
               then 'priced_by_contract_in_force' end;
-          if broken is not null then raise check_violation using constraint = broken; end if;
+          if broken is not null then raise sqlstate '23R01' using constraint = broken; end if;
           return null;
         end $$;
         create constraint trigger check_new_line after insert on line
@@ -363,7 +365,7 @@ pub Migrations is db.Schema {
               join charge on charge.id = line.charge_id
               join shipment on shipment.id = charge.shipment_id
             where line.id = new.line_id)
-          then raise check_violation using constraint = 'verdict_follows_from_facts'; end if;
+          then raise sqlstate '23R01' using constraint = 'verdict_follows_from_facts'; end if;
           return null;
         end $$;
         create constraint trigger check_new_verdict after insert on refusal

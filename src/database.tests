@@ -1,4 +1,5 @@
 // The database keeps the rules itself, so that they hold for any route that's added later.
+import error
 import json
 import keys { KeyChecks }
 import sql
@@ -203,6 +204,22 @@ test "a line can't be a cent off its contract's price" {
       }
 
       scene.execute(line.bill(parcel, service))
+    }
+  })
+}
+
+test "a wrong price or verdict is the server's fault, and not the caller's" {
+  with_server(() => {
+    (ann, _, cy, _) = open_accounts()
+    overpriced = NewLine { ..dry_ice_line(ann, "sender"), amount: 999.00 }
+    expect scene.execute(overpriced.bill(ship(ann, named: ann))) fails error.Error {
+      status: 500,
+      ..,
+    }
+
+    expect scene.execute(last_moment_refusal(ann, cy, :too_late).save()) fails error.Error {
+      status: 500,
+      ..,
     }
   })
 }
