@@ -1,4 +1,5 @@
 // Tests of the whole service, against a plain model and for keeping customers apart.
+import json
 import keys { KeyChecks }
 import server/access_test
 import server/request_search
@@ -100,6 +101,42 @@ test "if everyone refuses everything, every waybill's charges end where the mode
     }
 
     expect scene.seeking_payer().is_empty()
+  })
+}
+
+// ## Limits
+// test/largest.py sends the largest values that are allowed.
+
+test "a value just past a limit is refused" {
+  with_server(() => {
+    ann = open_account("ann", refusal_days: 3650)
+    _ = (charge(ship(ann, named: ann)), issue(ann))
+
+    rates = ann.holder.get("/contracts").json_at("items.0.rates")
+    account = `{"name":"Bo","refusal_days":7,"rates":` + rates + "\}"
+    waybill = `{"tracking_number":"A1","sender_id":1,"weight_grams":900}`
+    limits: List<(Text, Text, Text, List<Text>)> = [
+      ("/accounts", account, "Bo", ["", "x".repeat(201)]),
+      ("/accounts", account, "7", ["0", "3651"]),
+      ("/accounts", account, "10.00", ["-0.01", "100000.01"]),
+      ("/shipments", waybill, "900", ["0", "5000001"]),
+      ("/shipments", waybill, "A1", ["", "A".repeat(41)]),
+    ]
+
+    for (path, body, good, bad_values) in limits {
+      for bad in bad_values {
+        expect staff().post(path, body.replace(good, bad)).status() == 400
+      }
+    }
+
+    expect staff().post("/accounts", account.replace("10.00", "10.005")).status() == 400
+    expect staff().post("/accounts", account).status() == 201
+    expect staff().post("/shipments", waybill).status() == 201
+
+    for (size, status) in [(0, 400), (2001, 400), (2000, 201)] {
+      refusal = json.object().put("reason", "x".repeat(size)).finish()
+      expect ann.holder.post("/lines/1/refusal", refusal).status() == status
+    }
   })
 }
 

@@ -22,10 +22,14 @@ with running(copies=1):
 
     invoice = call("POST", f"/accounts/{payer}/invoices")
     assert invoice["total"] == FULL_INVOICE * HIGHEST_TRANSPORT
-    assert call("POST", f"/accounts/{payer}/invoices")["total"] == HIGHEST_TRANSPORT
+    overflow = call("POST", f"/accounts/{payer}/invoices")
+    assert overflow["total"] == HIGHEST_TRANSPORT
 
     lines = all_pages(f"/invoices/{invoice['id']}/lines", token=token)
     assert len(lines) == FULL_INVOICE
+    [newest] = all_pages(f"/invoices/{overflow['id']}/lines", token=token)
+    assert newest["id"] > max(line["id"] for line in lines)
+
     refusal = call("POST", f"/lines/{lines[-1]['id']}/refusal", {"reason": "📦" * 2000}, token=token)
     assert refusal["credit"] == HIGHEST_TRANSPORT
     [trail] = all_pages("/charges/seeking-payer")
