@@ -18,6 +18,7 @@ SPEC.md leaves these open. Each has the answer that the program gives today.
   to someone who could still refuse it.
 - **How is a mistyped waybill or charge corrected?** It can't be yet. SPEC.md has no voids, payments
   or closed accounts.
+- **May a holder infer how busy the carrier is?** It can today, since ids count up across all accounts.
 
 ## Rules that must always hold
 1. Nobody is charged twice: a charge is live on only one invoice at a time.
@@ -32,6 +33,8 @@ SPEC.md leaves these open. Each has the answer that the program gives today.
 ## Other rules
 - A contract can't be backdated. Of two that start at the same moment, the one added later counts.
   An account's opening contract also covers parcels that were shipped before it was opened.
+- A line is priced once. A contract, grant or revocation that's still being saved at that moment
+  doesn't count for it.
 - A parcel can't be recorded before it's shipped, or twice under one tracking number. Tracking
   numbers and customs entries are 1 to 40 capital letters and digits.
 - A parcel has at most one transport charge, one charge for each handling service, and one duty

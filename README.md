@@ -67,21 +67,40 @@ A list has up to 100 `items`, and a `next` to pass as `after`. Send an `idempote
 a write safe to retry. Times are RFC 3339. `GET /healthz` needs no token.
 
 ## What's proved, checked and tested
-**Proved,** in src/billing.stet and src/pricing.stet:
+**Proved,** in src/billing.stet, src/pricing.stet and src/ledger.stet:
 - The payer that's chosen is the named account, else a responsible receiver, else the sender, and is
-  never one of those found to have been released by an upheld refusal.
-- Duty is priced at exactly what was paid. Anything else is priced from the rates that were found for
-  the chosen payer, and is never negative.
-- A refusal is upheld exactly when it's in time, isn't the sender's and no authorization was found.
-  So the sender is never released, and there's always a next payer.
+  never one of those found to have been released by an upheld refusal. Its role is its part in the parcel.
+- Duty is priced at exactly what was paid, transport at the base plus each kilogram begun, and handling
+  at its service's fee. The rates are those found for the chosen payer, and a refuser's make no difference.
+- That decision is given the item, the weight and the parties of the charge and the waybill that were read.
+- A refusal is upheld exactly when it's in time, its line isn't marked as the sender's and no
+  authorization was found. Any other verdict gives a true reason. So a bill that was made as above never
+  releases the sender, and there's always a next payer.
 
-Finding those refusals, rates, authorizations and deadlines, and saving the decisions, aren't proved.
+The proofs stop at SQL. They don't say which rows a query finds, or what's saved or replied.
 
-**Checked by Postgres at each commit,** in src/database.stet: a charge has exactly one line that isn't
-credited, on at most one invoice; it never has two lines for one account; a sender's line is never
-credited; duty lines equal the duty paid; a line is credited, in full, exactly when its refusal was
-upheld; a line's contract, authorization and invoice are its own account's; and an invoice adds up.
+**Checked by Postgres,** in src/database.stet, whichever program writes:
+- A charge has exactly one line that isn't credited, on at most one invoice, and never two lines for one
+  account. Duty lines equal the duty paid, and an invoice adds up and has only its own account's lines.
+- A new line is for the next responsible party, in the role that the waybill gives it. It has that
+  account's contract and authorization as of the ship time, and exactly that contract's price.
+- A new invoice has its account's deadline.
+- A new refusal has its line's account, charge and invoice, and the verdict that the waybill, the line's
+  authorization and the deadline give. A line is credited, in full, exactly when its refusal was upheld,
+  so a sender's never is.
+- A refusal or an authorization names a holder of its own account, and an account has one opening contract.
+- No waybill, charge, contract, invoice or refusal is ever changed or deleted. A line can only be invoiced
+  and then credited, and an authorization can only be ended, once.
 
-**Only tested:** the rest, including the price formula, which contract and authorization apply, each
-invoice's deadline, the staff's list, and who may see and do what. The tests compare 108 kinds of
-charge with a plain model, race callers and two real copies, and crash the server during a refusal.
+Postgres takes the times in a new row or a revocation on trust, so only the service stops backdating.
+The checks on a *new* row weren't run on those saved before their migrations.
+
+**Only tested:** the rest, including that valid requests are accepted, the times that are recorded, the
+replies and balances, the staff's list, the limits on input, and who may see and do what. The tests:
+- try to break the database's rules behind the server's back, and search for a request that gets a 500;
+- compare the service with plain models, on 108 kinds of charge, and on generated runs that mix charges,
+  invoices and refusals with new contracts, revocations and missed deadlines;
+- race callers and two real copies, and inject crashes and lost replies into recording a charge, issuing
+  an invoice and refusing a line;
+- call every route as another customer, and check that no reply to a charge's later payers depends on who
+  refused it first, or at what rates.
