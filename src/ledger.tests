@@ -1,7 +1,7 @@
 // A charge keeps one payer through races, retries and crashes.
 import keys { KeyChecks }
 import tasks
-import server/scenarios
+import server/scenarios { Reply, wait }
 import ./scene { charge, history, issue, open_account, ship, staff, with_server }
 
 with scenarios
@@ -31,6 +31,13 @@ test "a line that's refused three times at once, as the sender is invoiced, move
   })
 }
 
+// A write goes on after its client is cut off, so this waits until it has to have ended.
+fn with_faults(send: fn() -> Reply) -> Reply {
+  reply = simulate(() => send())
+  if reply.end is not :status(201) { wait(1m) }
+  reply
+}
+
 test "a refusal is credited and rebilled once, whatever fails" {
   set_time_limit(5m)
   with_server(() => {
@@ -39,7 +46,7 @@ test "a refusal is credited and rebilled once, whatever fails" {
     _ = issue(cy)
 
     holder = cy.holder.with_header("idempotency-key", "k")
-    first_try = simulate(() => holder.post("/lines/1/refusal", refusal))
+    first_try = with_faults(() => holder.post("/lines/1/refusal", refusal))
     if holder.get("/refusals").int_at("items.size") == 0 {
       expect first_try.end is not :status(201)
       expect history(id) == ["{cy.id} third_party 32.00 invoiced"]
@@ -59,7 +66,7 @@ test "a charge is recorded once, and never without its payer, whatever fails" {
     billed: List<Text> = ["{cy.id} third_party 17.43 pending"]
 
     clerk = staff().with_header("idempotency-key", "k")
-    first_try = simulate(() => clerk.post(path, scene.duty))
+    first_try = with_faults(() => clerk.post(path, scene.duty))
     saved = staff().get(path)
     if first_try.end is :status(201) or saved.int_at("items.size") > 0 {
       expect history(saved.int_at("items.0.id")) == billed
@@ -79,7 +86,7 @@ test "an invoice is issued once, with all of its lines or not at all, whatever f
     path = "/accounts/{ann.id}/invoices"
 
     clerk = staff().with_header("idempotency-key", "k")
-    first_try = simulate(() => clerk.post(path, ""))
+    first_try = with_faults(() => clerk.post(path, ""))
     was_issued = ann.holder.get("/invoices").int_at("items.size") > 0
     if was_issued {
       expect scene.seeking_payer().is_empty() and scene.balance(ann) == 29.43
