@@ -1,5 +1,6 @@
 import keys { KeyChecks }
-import server/scenarios { anonymous }
+import tasks
+import server/scenarios { anonymous, wait }
 import ./scene { open_account, staff, with_server, with_token }
 
 with scenarios
@@ -23,5 +24,22 @@ test "a holder can't add users, and is shut out once its token is revoked" {
     user_id = staff().get("/users").int_at("items.1.id")
     expect staff().delete("/users/{user_id}/token").status() == 204
     expect ann.holder.get("/accounts").status() == 401
+  })
+}
+
+test "a dismissed clerk can't make a new token by finishing a request that it began earlier" {
+  with_server(() => {
+    added = staff().post("/staff", `{"name":"Clerk"}`)
+    clerk = with_token("clerk", added.text_at("token"))
+    (reply, _) = tasks.all(
+      () => clerk.with_slow_body(1s).post("/staff", `{"name":"Clerk again"}`),
+      () => {
+        wait(200ms)
+        expect staff().delete("/users/{added.int_at("id")}/token").status() == 204
+      },
+    )
+
+    expect reply.status() == 401
+    expect staff().get("/users").int_at("items.size") == 2
   })
 }
