@@ -1,6 +1,6 @@
 import keys { KeyChecks }
 import tasks
-import server/scenarios { anonymous, wait }
+import server/scenarios { TestClient, anonymous, served_routes, wait }
 import ./scene { open_account, staff, with_server, with_token }
 
 with scenarios
@@ -41,5 +41,43 @@ test "a dismissed clerk can't make a new token by finishing a request that it be
 
     expect reply.status() == 401
     expect staff().get("/users").int_at("items.size") == 2
+  })
+}
+
+// Returns the status of a request whose body is still arriving when `meanwhile` runs.
+fn status_of_slow(client: TestClient, method: Str, path: Str, meanwhile: concurrent fn()) -> Int {
+  (reply, _) = tasks.all(
+    () => client.with_slow_body(1s).call(method, path, `{"name":"Eve"}`),
+    () => {
+      wait(200ms)
+      meanwhile()
+    },
+  )
+
+  reply.status()
+}
+
+// This finds each route by itself, including any that's added later.
+test "no route serves a caller whose token was revoked while its request was arriving" {
+  set_time_limit(2m)
+  adds_user = each("/staff", "/accounts/1/holders")
+  with_server(() => {
+    _ = open_account("ann")
+    var served = List<Text>()
+    for (method, pattern) in served_routes() {
+      if pattern == "/healthz" { continue }
+      path = pattern.replace(":id", "1")
+      added = staff().post(adds_user, `{"name":"Leaver"}`)
+      leaver = with_token("leaver", added.text_at("token"))
+      if leaver.call(method, path, "").status() == 403 { continue }  // It's for the other role.
+
+      status = status_of_slow(leaver, method, path, () => {
+        expect staff().delete("/users/{added.int_at("id")}/token").status() == 204
+      })
+
+      if status != 401 { served.push("{method} {pattern}: {status}") }
+    }
+
+    expect served == []
   })
 }
