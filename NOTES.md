@@ -50,3 +50,5 @@ SPEC.md leaves these open. Each has the answer that the program gives today.
   and the time to refuse 3,650 days. An account can grant 10,000 authorizations a day.
 - A token is shown once. If it's lost, staff revoke it and add the user again. The admin's can only
   be changed in its setting.
+- A revoked token gets 401, even for a request that was still arriving. A write that the database had
+  already begun may still be saved.

@@ -8,7 +8,6 @@ import sql { Row }
 import server/auth
 import server/db { Tx }
 import server/http
-import server/row
 import server/row_ids { Id }
 import server/tables
 import server/verbs
@@ -21,7 +20,15 @@ pub Role is Json
 pub Role is Row
 
 // A member of the carrier's billing staff.
-pub type Staff = http.Staff<Text>
+pub check Staff {}
+
+pub Staff is verbs.Caller<Text> {
+  checks = ["staff"]
+  fn admit(take by: http.Staff<Text>, _given: (), edit tx: Tx) -> Staff {
+    _ = signed_in_user(by.id, edit tx)
+    Staff {}
+  }
+}
 
 // Anyone who's signed in. Staff see every account's rows, and a holder only those of its own.
 pub check Viewer { only_account: AccountId? }
@@ -30,7 +37,7 @@ pub Viewer is verbs.Caller<Text> {
   checks = ["own account"]
   may_write = false
   fn admit(take by: http.SignedIn<Text>, _given: (), edit tx: Tx) -> Viewer {
-    Viewer { only_account: signed_in_user(by, edit tx).account_id }
+    Viewer { only_account: signed_in_user(by.id, edit tx).account_id }
   }
 }
 
@@ -40,7 +47,7 @@ pub check Holder { pub user_id: Int, pub account_id: AccountId }
 pub Holder is verbs.Caller<Text> {
   checks = ["holder"]
   fn admit(take by: http.SignedIn<Text>, _given: (), edit tx: Tx) -> Holder {
-    user = signed_in_user(by, edit tx)
+    user = signed_in_user(by.id, edit tx)
     account_id = user.account_id else fail error.forbidden("only an account's holder can do that")
     Holder { user_id: user.id, account_id }
   }
@@ -49,13 +56,16 @@ pub Holder is verbs.Caller<Text> {
 // A constraint sees to it that only staff have no account.
 data SignedInUser is Row { id: Int, account_id: AccountId? }
 
-fn signed_in_user(caller: http.SignedIn<Text>, edit tx: Tx) -> SignedInUser {
-  id = caller.id.to_int() else panic("sign_in names each user by a number")
-  row.required(tx.find<SignedInUser>(Users.rows(), id))
+// `sign_in` ran when the headers arrived, and the token may have been revoked since. This looks
+// again, in the route's own transaction.
+fn signed_in_user(caller_id: Str, edit tx: Tx) -> SignedInUser {
+  id = caller_id.to_int() else panic("sign_in names each user by a number")
+  current = Users.rows().where("token_hash is not null or id = {admin_id}")
+  tx.find<SignedInUser>(current, id) else fail error.new(401, code: "token_revoked")
 }
 
 // The first migration adds this user, who is staff.
-const admin_id: Str = "1"
+const admin_id = 1
 
 data TokenOwner is Row { id: Int, role: Role }
 
@@ -66,7 +76,7 @@ pub fn sign_in(request: http.SignInRequest, admin_token: keys.Key) -> auth.SignI
   }
 
   if proof is not none {
-    return auth.by_proof_lookup(proof, _ => :found(copy admin_id, Int(Role.staff)))
+    return auth.by_proof_lookup(proof, _ => :found("{admin_id}", Int(Role.staff)))
   }
 
   auth.by_hash(request.bearer(), hash => {
