@@ -1,4 +1,5 @@
 import keys { KeyChecks }
+import time
 import server/scenarios
 import ./scene { change_rates, open_account, staff, with_server }
 
@@ -21,5 +22,14 @@ test "a later contract can't be backdated" {
     expect change_rates(ann, 12, Clock.now() + 1h).status() == 201
     expect change_rates(ann, 11).status() == 201
     expect ann.holder.get("/contracts").int_at("items.size") == 3
+  })
+}
+
+test "a start that RFC 3339 can't write in UTC is refused" {
+  with_server(() => {
+    ann = open_account("ann")
+    last = time.parse("9999-12-31T23:59:59.999999Z") else panic("that's RFC 3339")
+    expect change_rates(ann, 12, last + 1us).status() == 400
+    expect change_rates(ann, 12, last).text_at("starts_at") == "9999-12-31T23:59:59.999999Z"
   })
 }

@@ -40,3 +40,13 @@ test "a waybill can't name an unknown account, or a time to come" {
     expect future.text_at("code") == "not_yet_shipped"
   })
 }
+
+test "a ship time that RFC 3339 can't write in UTC is refused" {
+  with_server(() => {
+    _ = open_account("ann")
+    too_early = post_waybill(`"tracking_number":"A1","shipped_at":"0000-01-01T00:00:00+23:59"`)
+    expect too_early.status() == 400
+    earliest = post_waybill(`"tracking_number":"A1","shipped_at":"0000-01-01T01:00:00+01:00"`)
+    expect earliest.text_at("shipped_at") == "0000-01-01T00:00:00.000Z"
+  })
+}
