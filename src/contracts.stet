@@ -2,6 +2,7 @@
 import error
 import json { Json }
 import sql { Row }
+import time
 import server/db { Page, Tx }
 import server/http { Created }
 import server/row
@@ -37,7 +38,7 @@ pub fn add(
     """))
 }
 
-data NewContract is Json { starts_at: Moment?, rates: Rates }
+data NewContract is Json { starts_at: time.Timestamp?, rates: Rates }
 
 fn add_later_contract(
   staff: Staff,
@@ -47,7 +48,7 @@ fn add_later_contract(
 ) -> Created<Contract> {
   account = accounts.find(staff, edit tx, id)
   now = Clock.now()
-  starts_at = new.starts_at else now
+  starts_at = new.starts_at?.moment() else now
   error.check(starts_at >= now, "a contract can't start in the past", code: "backdated")
   Created(add(staff, edit tx, account.id, starts_at, new.rates))
 }

@@ -2,6 +2,7 @@
 import error
 import json { Json }
 import sql { Row }
+import time
 import server/db { Page, Tx }
 import server/http { Created }
 import server/verbs { Verbs }
@@ -54,13 +55,13 @@ data NewShipment is Json {
   receiver_id: AccountId?,
   bill_to: NamedPayers = NamedPayers {},
   weight_grams: Grams,
-  shipped_at: Moment?,
+  shipped_at: time.Timestamp?,
 }
 
 fn add_shipment(staff: Staff, edit tx: Tx, new: NewShipment) -> Created<Shipment> {
   // Until a parcel is shipped, the contracts and authorizations that apply to it can still change.
   now = Clock.now()
-  shipped_at = new.shipped_at else now
+  shipped_at = new.shipped_at?.moment() else now
   error.check(shipped_at <= now, "a parcel is recorded once it's shipped", code: "not_yet_shipped")
 
   transport = new.bill_to.transport else new.sender_id
