@@ -1,7 +1,10 @@
-// A charge keeps one payer through races, retries and crashes.
+// A charge keeps one payer through races, retries and crashes, and costs little to bill.
 import keys { KeyChecks }
 import tasks
+import server/db
+import server/row
 import server/scenarios { Reply, wait }
+import server/test_db
 import ./scene { charge, history, issue, open_account, ship, staff, with_server }
 
 with scenarios
@@ -127,5 +130,54 @@ test "a charge and a rebill that race two invoices each end up on just one" {
 
     expect billed.sorted() == ["1.00", "12.00", "17.43"]
     expect scene.balance(cy) == 0 and scene.balance(ann) == 30.43
+  })
+}
+
+// ## What billing costs
+// A statement takes no time in a scene, so these count rows.
+
+fn rows_read(edit tx: Tx) -> Int {
+  row.required(
+    tx.one<Int>(
+      db.unchecked(
+        "select sum(seq_tup_read + coalesce(idx_tup_fetch, 0))::bigint from pg_stat_xact_user_tables"
+      )
+    )
+  )
+}
+
+// Returns the most rows that Postgres reads to bill one of the parcel's charges, with its own
+// checks. It bills ten, since a statement may get a new plan once it has run five times.
+fn rows_to_bill(parcel: Int) -> Int {
+  scene.execute("analyze")
+  var most = 0
+  with db.Pool = db.new_pool(), db.Db = test_db.of_scene() {
+    for entry in 0..10 {
+      most = max(most, db.transaction(tx => {
+        id = row.required(tx.execute_one<ChargeId>(db.unchecked("""
+          insert into charge (shipment_id, kind, duty_paid, customs_entry)
+          values ({parcel}, 'duty', 17.43, 'E' || {entry}) returning id
+          """)))
+        before = rows_read(edit tx)
+        place(edit tx, id)
+        tx.execute(db.unchecked("set constraints all immediate"))
+        rows_read(edit tx) - before
+      }))
+    }
+  }
+
+  most
+}
+
+test "a day of one account's grants doesn't slow the billing of others" {
+  with_server(() => {
+    (ann, bo, cy) = (open_account("ann"), open_account("bo"), open_account("cy"))
+    scene.execute("""
+      insert into standing_authorization (account_id, kind, granted_at, granted_by)
+      select account_id, 'duty', now(), id from app_user, generate_series(1, 10000)
+      where account_id = {cy.id}
+      """)
+
+    expect rows_to_bill(ship(ann, named: bo)) < 500
   })
 }
