@@ -5,7 +5,7 @@ import server/db
 import server/row
 import server/scenarios { Reply, wait }
 import server/test_db
-import ./scene { charge, history, issue, open_account, ship, staff, with_server }
+import ./scene { Customer, charge, history, issue, open_account, ship, staff, with_server }
 
 with scenarios
 with Keys, KeyChecks = scene.fake_keys()
@@ -179,5 +179,52 @@ test "a day of one account's grants doesn't slow the billing of others" {
       """)
 
     expect rows_to_bill(ship(ann, named: bo)) < 500
+  })
+}
+
+// Gives the customer 3,000 grants, shared among that many new senders.
+fn add_grants(customer: Customer, senders: Int) {
+  scene.execute("""
+    with sender as (
+      insert into account (name, refusal_days)
+      select 'sender', 30 from generate_series(1, {senders}::int) returning id),
+    opening as (
+      insert into contract (
+        account_id, transport_base, transport_per_kg,
+        dangerous_goods, dry_ice, oversize, saturday_delivery)
+      select id, 1, 1, 1, 1, 1, 1 from sender)
+    insert into standing_authorization (account_id, kind, sender_id, granted_at, granted_by)
+    select account_id, 'duty', sender.id, now(), app_user.id
+    from app_user, sender, generate_series(1, {3000 / senders}::int)
+    where account_id = {customer.id}
+    """)
+}
+
+// Bills the customer for 1,000 parcels of its own.
+fn add_parcels(customer: Customer) {
+  scene.execute("""
+    with own as (select account_id as id, id as contract_id from contract where account_id = {customer.id}),
+    parcel as (
+      insert into shipment (
+        tracking_number, sender_id, transport_payer_id, duty_payer_id, handling_payer_id,
+        weight_grams, shipped_at)
+      select 'P' || n, id, id, id, id, 1, now() from own, generate_series(1, 1000) n returning id),
+    duty as (
+      insert into charge (shipment_id, kind, duty_paid, customs_entry)
+      select id, 'duty', 1, 'E' from parcel returning id)
+    insert into line (charge_id, account_id, role, contract_id, amount, is_rebill, status)
+    select duty.id, own.id, 'sender', contract_id, 1, false, 'pending' from own, duty
+    """)
+}
+
+test "billing a charge reads few rows, however many there are about other parcels and senders" {
+  set_time_limit(2m)
+  (senders, is_payers_own) = (each(1, 30, 1000), each(false, true))
+  with_server(() => {
+    (ann, bo, cy) = (open_account("ann"), open_account("bo"), open_account("cy"))
+    add_parcels(cy)
+    add_grants(cy, senders)
+    parcel = ship(ann, named: if is_payers_own { cy } else { bo }, receiver_id: bo.id)
+    expect rows_to_bill(parcel) < 500
   })
 }
