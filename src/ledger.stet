@@ -73,14 +73,15 @@ fn party(edit tx: Tx, shipment: Shipment, kind: Kind, account_id: AccountId) -> 
     """)
     else panic("every account opens with a contract that has no start")
 
-  authorization_id = tx.one<Int>("""
+  // Asking Postgres for just the lowest id would let it walk the whole table in that order.
+  authorization_ids = tx.all<Int>("""
     select id from {books.authorizations()}
     where account_id = {account_id} and kind = {kind}
       and (sender_id is null or sender_id = {shipment.sender_id})
       and granted_at <= {shipment.shipped_at}
       and (revoked_at is null or {shipment.shipped_at} < revoked_at)
-    order by id limit 1
     """)
 
+  authorization_id = authorization_ids.min()
   Party { account_id, contract_id: contract.id, rates: contract.rates, authorization_id }
 }
