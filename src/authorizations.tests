@@ -1,5 +1,6 @@
 import keys { KeyChecks }
 import server/scenarios { wait }
+import server/test_db
 import ./scene { authorize, open_account, staff, with_server }
 
 with scenarios
@@ -50,5 +51,29 @@ test "an account's grants have a daily quota" {
     _ = authorize(ann, :duty)
     expect ann.holder.post("/authorizations", `{"kind":"duty","sender_id":null}`).status() == 429
     _ = authorize(bo, :duty)
+  })
+}
+
+test "an account can only grant the same thing ten times a day" {
+  with_server(() => {
+    ann = open_account("ann")
+    for _ in 0..10 {
+      _ = ann.holder.delete("/authorizations/{authorize(ann, :duty)}")
+    }
+
+    expect ann.holder.post("/authorizations", `{"kind":"duty","sender_id":null}`).status() == 429
+  })
+}
+
+test "revoking again under a new idempotency key stores nothing" {
+  with_server(() => {
+    ann = open_account("ann")
+    id = authorize(ann, :duty)
+    for key in ["a", "b"] {
+      holder = ann.holder.with_header("idempotency-key", key)
+      expect holder.delete("/authorizations/{id}").status() == 204
+    }
+
+    expect test_db.rows("select key from acted_once").size == 0
   })
 }
