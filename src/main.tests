@@ -3,7 +3,8 @@ import json
 import keys { KeyChecks }
 import server/access_test
 import server/request_search
-import server/scenarios { Reply }
+import server/scenarios { Reply, TestClient, served_routes }
+import server/test_db
 import server/two_worlds
 import ./pricing { Kind, Money }
 import ./scene {
@@ -137,6 +138,47 @@ test "a value just past a limit is refused" {
       refusal = json.object().put("reason", "x".repeat(size)).finish()
       expect ann.holder.post("/lines/1/refusal", refusal).status() == status
     }
+  })
+}
+
+fn with_new_key(customer: Customer) -> TestClient {
+  customer.holder.with_header("idempotency-key", "{Random.below(1 << 60)}")
+}
+
+fn row_counts() -> List<List<Text?>> {
+  test_db.rows("""
+    select tablename, query_to_xml('select count(*) from ' || tablename, false, true, '')
+    from pg_tables where schemaname = current_schema() order by tablename
+    """)
+}
+
+// This finds each route by itself. One that's added for holders needs a body here that it accepts.
+test "a holder who keeps repeating a write soon stops adding rows to any table" {
+  set_time_limit(2m)
+  bodies = Map.of_pairs([
+    ("/authorizations", `{"kind":"duty","sender_id":null}`),
+    ("/lines/:id/refusal", `{"reason":"Not ours"}`),
+  ])
+
+  with_server(() => {
+    (ann, bo) = (open_account("ann"), open_account("bo"))
+    _ = (charge(ship(ann, named: bo)), issue(bo), authorize(bo, :handling))
+    var growing = List<Text>()
+    for (method, pattern) in served_routes() {
+      if method == "GET" { continue }
+      path = pattern.replace(":id", "1")
+      body = bodies.get(pattern) else ""
+      status = with_new_key(bo).call(method, path, body).status()
+      if status == 403 { continue }
+      expect status < 300
+
+      for _ in 0..20 { _ = with_new_key(bo).call(method, path, body) }
+      before = row_counts()
+      _ = with_new_key(bo).call(method, path, body)
+      if row_counts() != before { growing.push("{method} {pattern}") }
+    }
+
+    expect growing == []
   })
 }
 
