@@ -47,7 +47,8 @@ SPEC.md leaves these open. Each has the answer that the program gives today.
   account with no pending lines gets no invoice.
 - Amounts are in one currency, and one with more than two places is refused and not rounded. A rate
   is at most 100,000, duty 100,000,000, a weight 5,000 kg, a name 200 characters, a reason 2,000,
-  and the time to refuse 3,650 days. An account can grant 10,000 authorizations a day.
+  and the time to refuse 3,650 days. An account can grant 10,000 authorizations a day, of which 10
+  may have the same kind and sender.
 - A token is shown once. If it's lost, staff revoke it and add the user again. The admin's can only
   be changed in its setting.
 - A revoked token gets 401, even for a request that was still arriving. A write that the database had

@@ -12,7 +12,9 @@ import ./pricing { Kind }
 
 pub fn add_routes(edit router: http.Router<Text>) {
   router.change("POST /authorizations", grant)
-  router.change("DELETE /authorizations/:id", revoke)
+
+  // It's safe to repeat anyway, and would otherwise store as many keys as a holder cared to send.
+  router.change("DELETE /authorizations/:id", revoke, key: :ignored)
   router.query("GET /authorizations", list_authorizations)
 }
 
@@ -32,6 +34,11 @@ data NewAuthorization is Json { kind: Kind, sender_id: AccountId?? }
 // These are the only rows that a customer can add at will, and they're kept for good.
 const max_grants_a_day = 10_000
 
+// Billing a charge reads every grant that its parties have made for its kind and sender.
+const max_same_grants_a_day = 10
+
+data RecentGrants is Row { total: Int, same: Int }
+
 fn grant(holder: Holder, edit tx: Tx, new: NewAuthorization) -> Created<Authorization> {
   sender_id = error.check_field("sender_id", new.sender_id, "is needed, and is null for any sender")
   if sender_id is some(id) and not access.has_account(edit tx, id) {
@@ -39,11 +46,21 @@ fn grant(holder: Holder, edit tx: Tx, new: NewAuthorization) -> Created<Authoriz
   }
 
   now = Clock.now()
-  recent = row.required(
-    tx.one<Int>("select count(*) from {holder.authorizations()} where granted_at > {now - 24h}")
-  )
-  if recent >= max_grants_a_day {
+  recent = row.required(tx.one<RecentGrants>("""
+    select count(*) as total,
+      count(*) filter (where kind = {new.kind} and sender_id is not distinct from {sender_id}) as same
+    from {holder.authorizations()} where granted_at > {now - 24h}
+    """))
+  if recent.total >= max_grants_a_day {
     fail error.new(429, "an account can grant {max_grants_a_day} a day", code: "quota")
+  }
+
+  if recent.same >= max_same_grants_a_day {
+    fail error.new(
+      429,
+      "the same one can be granted {max_same_grants_a_day} times a day",
+      code: "quota",
+    )
   }
 
   Created(row.required(tx.execute_one<Authorization>("""

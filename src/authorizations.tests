@@ -42,11 +42,7 @@ test "an authorization has to say which sender it's for" {
 test "an account's grants have a daily quota" {
   with_server(() => {
     (ann, bo) = (open_account("ann"), open_account("bo"))
-    scene.execute("""
-      insert into standing_authorization (account_id, kind, granted_at, granted_by)
-      select account_id, 'duty', now(), id from app_user, generate_series(1, 9999)
-      where account_id = {ann.id}
-      """)
+    scene.add_grants(ann, senders: 9999, times: 1)
 
     _ = authorize(ann, :duty)
     expect ann.holder.post("/authorizations", `{"kind":"duty","sender_id":null}`).status() == 429
@@ -56,12 +52,16 @@ test "an account's grants have a daily quota" {
 
 test "an account can only grant the same thing ten times a day" {
   with_server(() => {
-    ann = open_account("ann")
+    (ann, bo) = (open_account("ann"), open_account("bo"))
     for _ in 0..10 {
       _ = ann.holder.delete("/authorizations/{authorize(ann, :duty)}")
     }
 
     expect ann.holder.post("/authorizations", `{"kind":"duty","sender_id":null}`).status() == 429
+
+    _ = (authorize(ann, :handling), authorize(ann, :duty, sender_id: bo.id), authorize(bo, :duty))
+    scene.skip(24h)
+    _ = authorize(ann, :duty)
   })
 }
 

@@ -182,24 +182,6 @@ test "a day of one account's grants doesn't slow the billing of others" {
   })
 }
 
-// Gives the customer 3,000 grants, shared among that many new senders.
-fn add_grants(customer: Customer, senders: Int) {
-  scene.execute("""
-    with sender as (
-      insert into account (name, refusal_days)
-      select 'sender', 30 from generate_series(1, {senders}::int) returning id),
-    opening as (
-      insert into contract (
-        account_id, transport_base, transport_per_kg,
-        dangerous_goods, dry_ice, oversize, saturday_delivery)
-      select id, 1, 1, 1, 1, 1, 1 from sender)
-    insert into standing_authorization (account_id, kind, sender_id, granted_at, granted_by)
-    select account_id, 'duty', sender.id, now(), app_user.id
-    from app_user, sender, generate_series(1, {3000 / senders}::int)
-    where account_id = {customer.id}
-    """)
-}
-
 // Bills the customer for 1,000 parcels of its own.
 fn add_parcels(customer: Customer) {
   scene.execute("""
@@ -223,7 +205,7 @@ test "billing a charge reads few rows, however many there are about other parcel
   with_server(() => {
     (ann, bo, cy) = (open_account("ann"), open_account("bo"), open_account("cy"))
     add_parcels(cy)
-    add_grants(cy, senders)
+    scene.add_grants(cy, senders, times: 3000 / senders)
     parcel = ship(ann, named: if is_payers_own { cy } else { bo }, receiver_id: bo.id)
     expect rows_to_bill(parcel) < 500
   })

@@ -65,6 +65,24 @@ pub fn authorize(customer: Customer, kind: Kind, sender_id: Int? = none) -> Int 
   customer.holder.post("/authorizations", body.finish()).int_at("id")
 }
 
+// Opens that many accounts, and has the customer authorize each one's duty that many times.
+pub fn add_grants(customer: Customer, senders: Int, times: Int) {
+  execute("""
+    with sender as (
+      insert into account (name, refusal_days)
+      select 'sender', 30 from generate_series(1, {senders}::int) returning id),
+    opening as (
+      insert into contract (
+        account_id, transport_base, transport_per_kg,
+        dangerous_goods, dry_ice, oversize, saturday_delivery)
+      select id, 1, 1, 1, 1, 1, 1 from sender)
+    insert into standing_authorization (account_id, kind, sender_id, granted_at, granted_by)
+    select account_id, 'duty', sender.id, now(), app_user.id
+    from app_user, sender, generate_series(1, {times}::int)
+    where account_id = {customer.id}
+    """)
+}
+
 // Records a parcel that's billed as 2 kg, whose waybill names one account for every kind of charge.
 pub fn ship(
   sender: Customer,
