@@ -67,7 +67,7 @@ A list has up to 100 `items`, and a `next` to pass as `after`. Send an `idempote
 a write safe to retry. Times are RFC 3339. `GET /healthz` needs no token.
 
 ## What's proved, checked and tested
-**Proved,** in src/billing.stet, src/pricing.stet and src/ledger.stet:
+**Proved,** in src/billing.stet, src/pricing.stet, src/ledger.stet and src/refusals.stet:
 - The payer that's chosen is the named account, else a responsible receiver, else the sender, and is
   never one of those found to have been released by an upheld refusal. Its role is its part in the parcel.
 - Duty is priced at exactly what was paid, transport at the base plus each kilogram begun, and handling
@@ -76,6 +76,8 @@ a write safe to retry. Times are RFC 3339. `GET /healthz` needs no token.
 - A refusal is upheld exactly when it's in time, its line isn't marked as the sender's and no
   authorization was found. Any other verdict gives a true reason. So a bill that was made as above never
   releases the sender, and there's always a next payer.
+- That verdict is reached from the line and the deadline that were read, and from the clock. The charge is
+  sent on to another payer exactly when it's upheld.
 
 The proofs stop at SQL. They don't say which rows a query finds, or what's saved or replied.
 

@@ -36,6 +36,22 @@ data NewRefusal is Json { reason: Reason }
 
 // The verdict, the credit and the next payer's line are saved together or not at all.
 fn refuse_line(holder: Holder, edit tx: Tx, id: Int, new: NewRefusal) -> Created<Refusal> {
+  // Each refusal is judged, by the line and the deadline that were read, and by the clock.
+  claim if succeeds { billing.judge returned _ }
+  claim before billing.judge(role, is_authorized, deadline, refused_at) {
+    (any Tx.find<Line> returned some(saved) {
+      role == saved.role and is_authorized == (saved.authorization_id is not none)
+    })
+      and (any Tx.one<Moment> returned some(saved) { deadline == saved })
+      and (any Clock.now returned time { refused_at == time })
+  }
+
+  // The charge goes to another payer exactly when the refusal is upheld.
+  claim before ledger.place(_, _) { billing.judge returned :upheld }
+  claim if succeeds {
+    after billing.judge(_, _, _, _) returned :upheld { ledger.place returned _ }
+  }
+
   line = error.found(tx.find<Line>(holder.lines(), id))
   invoice_id = error.found(line.invoice_id)  // A holder isn't shown a line until it's invoiced.
   refuse_by = row.required(
