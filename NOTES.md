@@ -19,6 +19,16 @@ SPEC.md leaves these open. Each has the answer that the program gives today.
 - **How is a mistyped waybill or charge corrected?** It can't be yet. SPEC.md has no voids, payments
   or closed accounts.
 - **May a holder infer how busy the carrier is?** It can today, since ids count up across all accounts.
+- **May staff act in a customer's name?** Not with a staff token. But a clerk who adds a holder is
+  shown its token, and could use it. The alternative is to send tokens straight to customers.
+- **When a clerk is shut out, what about the users it added?** They keep working, and nothing records who
+  added them. The alternative is to record that, and to list or revoke them with the clerk.
+- **Does revoking an authorization end others that overlap it?** No. One that was granted twice has to
+  be revoked twice.
+- **How old may a parcel be when it's recorded?** Any age. So a mistyped year gets the opening contract's
+  rates and no authorization, for good. The alternative is a limit, such as a year.
+- **Will other programs write to the database?** None is expected to, so Postgres takes some values on
+  trust (README.md lists them). Checking times there would also refuse an import of old records.
 
 ## Rules that must always hold
 1. Nobody is charged twice: a charge is live on only one invoice at a time.

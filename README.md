@@ -95,6 +95,7 @@ The proofs stop at SQL. They don't say which rows a query finds, or what's saved
   and then credited, and an authorization can only be ended, once.
 
 Postgres takes the times in a new row or a revocation on trust, so only the service stops backdating.
+It also takes a rate, a weight or a change to an account's days to refuse as given.
 The checks on a *new* row weren't run on those saved before their migrations.
 
 **Only tested:** the rest, including that valid requests are accepted, the times that are recorded, the
@@ -105,4 +106,6 @@ replies and balances, the staff's list, the limits on input, and who may see and
 - race callers and two real copies, and inject crashes and lost replies into recording a charge, issuing
   an invoice and refusing a line;
 - call every route as another customer, and check that no reply to a charge's later payers depends on who
-  refused it first, or at what rates.
+  refused it first, or at what rates;
+- revoke a token in the middle of a request to every route, and repeat every write that a holder can make;
+- count the rows that billing a charge reads, beside thousands that don't concern it.

@@ -41,7 +41,8 @@ pub Viewer is verbs.Caller<Text> {
   }
 }
 
-// Someone who acts for a customer's account. Staff can't act in a customer's name.
+// Someone who acts for a customer's account. A staff token is refused, though staff do see the
+// token of a holder whom they add.
 pub check Holder { pub user_id: Int, pub account_id: AccountId }
 
 pub Holder is verbs.Caller<Text> {
