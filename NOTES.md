@@ -61,5 +61,5 @@ SPEC.md leaves these open. Each has the answer that the program gives today.
   may have the same kind and sender.
 - A token is shown once. If it's lost, staff revoke it and add the user again. The admin's can only
   be changed in its setting.
-- A revoked token gets 401, even for a request that was still arriving. A write that the database had
+- A revoked token is refused, even for a request that was still arriving. A write that the database had
   already begun may still be saved.

@@ -1,6 +1,6 @@
 import keys { KeyChecks }
 import tasks
-import server/scenarios { TestClient, anonymous, served_routes, wait }
+import server/scenarios { Reply, anonymous, served_routes, wait }
 import ./scene { open_account, staff, with_server, with_token }
 
 with scenarios
@@ -27,34 +27,27 @@ test "a holder can't add users, and is shut out once its token is revoked" {
   })
 }
 
-test "a dismissed clerk can't make a new token by finishing a request that it began earlier" {
-  with_server(() => {
-    added = staff().post("/staff", `{"name":"Clerk"}`)
-    clerk = with_token("clerk", added.text_at("token"))
-    (reply, _) = tasks.all(
-      () => clerk.with_slow_body(1s).post("/staff", `{"name":"Clerk again"}`),
-      () => {
-        wait(200ms)
-        expect staff().delete("/users/{added.int_at("id")}/token").status() == 204
-      },
-    )
-
-    expect reply.status() == 401
-    expect staff().get("/users").int_at("items.size") == 2
-  })
-}
-
-// Returns the status of a request whose body is still arriving when `meanwhile` runs.
-fn status_of_slow(client: TestClient, method: Str, path: Str, meanwhile: concurrent fn()) -> Int {
+// Returns the status of the user's request, whose body is still arriving when staff revoke its
+// token.
+fn status_if_revoked_midway(user: Reply, method: Str, path: Str) -> Int {
+  client = with_token("leaver", user.text_at("token")).with_slow_body(1s)
   (reply, _) = tasks.all(
-    () => client.with_slow_body(1s).call(method, path, `{"name":"Eve"}`),
+    () => client.call(method, path, `{"name":"Eve"}`),
     () => {
       wait(200ms)
-      meanwhile()
+      expect staff().delete("/users/{user.int_at("id")}/token").status() == 204
     },
   )
 
   reply.status()
+}
+
+test "a dismissed clerk can't make a new token by finishing a request that it began earlier" {
+  with_server(() => {
+    clerk = staff().post("/staff", `{"name":"Clerk"}`)
+    expect status_if_revoked_midway(clerk, "POST", "/staff") == 401
+    expect staff().get("/users").int_at("items.size") == 2
+  })
 }
 
 // This finds each route by itself, including any that's added later.
@@ -71,10 +64,7 @@ test "no route serves a caller whose token was revoked while its request was arr
       leaver = with_token("leaver", added.text_at("token"))
       if leaver.call(method, path, "").status() == 403 { continue }  // It's for the other role.
 
-      status = status_of_slow(leaver, method, path, () => {
-        expect staff().delete("/users/{added.int_at("id")}/token").status() == 204
-      })
-
+      status = status_if_revoked_midway(added, method, path)
       if status != 401 { served.push("{method} {pattern}: {status}") }
     }
 
