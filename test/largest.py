@@ -1,8 +1,12 @@
 #!/usr/bin/env python3
 """Bills more than a full invoice of the largest charges, and refuses one with the longest reason."""
+import os
+import subprocess
+
 from service import all_pages, at_once, call, open_account, running
 
 FULL_INVOICE = 10_000
+POSTED = 500
 HIGHEST_RATE = 100_000
 HIGHEST_TRANSPORT = HIGHEST_RATE * 5001
 
@@ -14,10 +18,30 @@ def add_parcel(number):
     call("POST", f"/shipments/{parcel['id']}/charges", {"kind": "transport"})
 
 
+def copy_first_parcel(times):
+    """Posting this many would take over a minute. The database still checks each line."""
+    subprocess.run(["psql", os.environ["DATABASE_URL"], "--quiet", "--command", f"""
+        with new_shipment as (
+          insert into shipment (
+            tracking_number, sender_id, transport_payer_id, duty_payer_id, handling_payer_id,
+            weight_grams, shipped_at)
+          select 'C' || lpad(number::text, 39, '0'), sender_id, transport_payer_id, duty_payer_id,
+            handling_payer_id, weight_grams, shipped_at
+          from (select * from shipment order by id limit 1) first, generate_series(1, {times}) number
+          returning id),
+        new_charge as (
+          insert into charge (shipment_id, kind) select id, 'transport' from new_shipment returning id)
+        insert into line (charge_id, account_id, role, contract_id, amount, is_rebill, status)
+        select new_charge.id, account_id, role, contract_id, amount, is_rebill, status
+        from (select * from line order by id limit 1) first, new_charge
+        """], check=True)
+
+
 with running(copies=1):
     sender, _ = open_account("📦" * 200, HIGHEST_RATE)
     payer, token = open_account("✈" * 200, HIGHEST_RATE)
-    at_once(add_parcel, range(FULL_INVOICE + 1))
+    at_once(add_parcel, range(POSTED))
+    copy_first_parcel(FULL_INVOICE + 1 - POSTED)
     assert len(all_pages("/charges/seeking-payer")) == FULL_INVOICE + 1
 
     invoice = call("POST", f"/accounts/{payer}/invoices")
