@@ -3,32 +3,14 @@
 ## Open questions
 SPEC.md leaves these open. Each has the answer that the program gives today.
 
-- **Who is "the next responsible party"?** First comes the account that the waybill names for that
-  kind of charge, then the receiver, then the sender. The receiver is passed over unless the charge
-  is duty, which falls on the importer, or its standing authorization covers the charge. A third
-  party is never billed for a charge that the waybill doesn't name it for.
-- **Can the sender refuse?** It can say so, and that goes in the trail, but it's never upheld.
-  Otherwise a charge would either have no payer or return to one whose refusal was upheld.
-- **Who upholds a refusal?** The service does, at once. Staff can't overrule it.
-- **When is the deadline?** 30 days after the invoice is issued, unless the account was opened with
-  another number. A rebilled line gets the deadline of its new invoice.
-- **Which contract and which authorizations count?** Those in force when the parcel was shipped,
-  however much later it's billed or rebilled.
-- **What is "still looking for a payer"?** A charge that's on no invoice, or that has been rebilled
-  to someone who could still refuse it.
 - **How is a mistyped waybill or charge corrected?** It can't be yet. SPEC.md has no voids, payments
   or closed accounts.
-- **May a holder infer how busy the carrier is?** It can today, since ids count up across all accounts.
-- **May staff act in a customer's name?** Not with a staff token. But a clerk who adds a holder is
-  shown its token, and could use it. The alternative is to send tokens straight to customers.
 - **When a clerk is shut out, what about the users it added?** They keep working, and nothing records who
   added them. The alternative is to record that, and to list or revoke them with the clerk.
 - **Does revoking an authorization end others that overlap it?** No. One that was granted twice has to
   be revoked twice.
 - **How old may a parcel be when it's recorded?** Any age. So a mistyped year gets the opening contract's
   rates and no authorization, for good. The alternative is a limit, such as a year.
-- **Will other programs write to the database?** None is expected to, so Postgres takes some values on
-  trust (README.md lists them). Checking times there would also refuse an import of old records.
 
 ## Rules that must always hold
 1. Nobody is charged twice: a charge is live on only one invoice at a time.
@@ -41,6 +23,18 @@ SPEC.md leaves these open. Each has the answer that the program gives today.
 7. No other customer sees my invoices or rates, or refuses or authorizes anything in my name.
 
 ## Other rules
+- A charge goes first to the account that the waybill names for its kind, then to the receiver, then
+  to the sender. The receiver is passed over unless the charge is duty, which falls on the importer,
+  or its standing authorization covers the charge. A third party is never billed for a charge that
+  the waybill doesn't name it for.
+- The sender can refuse a line, and that goes in the trail, but it's never upheld.
+- The service gives each refusal its verdict at once. Staff can't overrule it.
+- The deadline for refusing is 30 days after the invoice is issued, unless the account was opened
+  with another number. A rebilled line gets the deadline of its new invoice.
+- The contract and the authorizations that count are those in force when the parcel was shipped,
+  however much later it's billed or rebilled.
+- A charge is still looking for a payer if it's on no invoice, or has been rebilled to someone who
+  could still refuse it.
 - A contract can't be backdated. Of two that start at the same moment, the one added later counts.
   An account's opening contract also covers parcels that were shipped before it was opened.
 - A line is priced once. A contract, grant or revocation that's still being saved at that moment
@@ -63,3 +57,6 @@ SPEC.md leaves these open. Each has the answer that the program gives today.
   be changed in its setting.
 - A revoked token is refused, even for a request that was still arriving. A write that the database had
   already begun may still be saved.
+- A staff token can't act in a customer's name, but a clerk who adds a holder is shown its token.
+- Ids count up across all accounts, so a holder can infer how busy the carrier is.
+- No other program writes to the database, so Postgres takes some values on trust.
