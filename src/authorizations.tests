@@ -1,7 +1,11 @@
+import json
 import keys { KeyChecks }
 import server/scenarios { wait }
 import server/test_db
-import ./scene { authorize, open_account, staff, with_server }
+import ./scene {
+  Customer, acme_and_cobalt, authorize, charge, issue, open_account, refuse, ship, staff,
+  with_server,
+}
 
 with scenarios
 with Keys, KeyChecks = scene.fake_keys()
@@ -75,5 +79,78 @@ test "revoking again under a new idempotency key stores nothing" {
     }
 
     expect test_db.rows("select key from acted_once").size == 0
+  })
+}
+
+// ## Revoking a grant that has others like it
+
+data Grant { id: Int, granted_at: Moment, revoked_at: Moment? }
+Grant is json.Json
+
+// Returns every account's, oldest first.
+fn grants() -> List<Grant> {
+  json.decode<List<Grant>>(staff().get("/authorizations").json_at("items"))
+}
+
+fn revoke_as(customer: Customer, id: Int) {
+  expect customer.holder.delete("/authorizations/{id}").status() == 204
+}
+
+fn verdict_on_next_parcel(sender: Customer, payer: Customer) -> Text {
+  id = charge(ship(sender, named: payer, grams: 2500))
+  _ = issue(payer)
+  refuse(payer, id).text_at("verdict")
+}
+
+test "revoking one of two like grants ends both, for parcels that are shipped afterward" {
+  with_server(() => {
+    (acme, cobalt) = acme_and_cobalt()
+    colleague = scene.add_holder(cobalt.id, "Cy")
+    _ = authorize(cobalt, :transport, sender_id: acme.id)
+    second = authorize(colleague, :transport, sender_id: acme.id)
+    before = ship(acme, named: cobalt, grams: 2500)
+
+    revoke_as(cobalt, second)
+    ends = grants().map(listed => listed.revoked_at)
+    expect ends[0] is not none and ends[0] == ends[1]
+
+    after = ship(acme, named: cobalt, grams: 2500)
+    (covered, uncovered) = (charge(before), charge(after))
+    _ = issue(cobalt)
+    expect refuse(cobalt, covered).text_at("verdict") == "authorized"
+    refusal = refuse(cobalt, uncovered)
+    expect refusal.text_at("verdict") == "upheld" and refusal.json_at("credit") == "18.00"
+    expect scene.history(uncovered)
+      == ["{cobalt.id} third_party 18.00 credited", "{acme.id} sender 26.00 pending"]
+  })
+}
+
+test "revoking leaves the grants of another kind, sender or account standing" {
+  with_server(() => {
+    (acme, cobalt) = acme_and_cobalt()
+    _ = authorize(cobalt, :transport, sender_id: acme.id)
+    like = [authorize(cobalt, :transport), authorize(cobalt, :transport)]
+    _ = (authorize(cobalt, :duty), authorize(open_account("Delta"), :transport))
+
+    revoke_as(cobalt, like[0])
+    expect grants().map(listed => listed.revoked_at is not none)
+      == [false, true, true, false, false]
+    expect verdict_on_next_parcel(acme, cobalt) == "authorized"
+  })
+}
+
+test "a late retry of a revocation doesn't end a newer grant" {
+  with_server(() => {
+    (acme, cobalt) = acme_and_cobalt()
+    first = authorize(cobalt, :transport, sender_id: acme.id)
+    revoke_as(cobalt, first)
+    _ = authorize(cobalt, :transport, sender_id: acme.id)
+    before = grants()
+
+    wait(1m)
+    revoke_as(cobalt, first)
+    expect grants() == before
+    expect before.map(listed => listed.revoked_at is none) == [false, true]
+    expect verdict_on_next_parcel(acme, cobalt) == "authorized"
   })
 }

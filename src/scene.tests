@@ -34,11 +34,11 @@ pub fn staff() -> TestClient { with_token("admin", admin_token) }
 
 pub data Customer { id: Int, holder: TestClient }
 
-// Transport costs `base` and 1.00 a kilogram. Dry ice costs a tenth of `base`.
-fn rates(base: Int) -> Rates {
+// Transport costs `base` and `per_kg` a kilogram. Dry ice costs a tenth of `base`.
+fn rates(base: Int, per_kg: Money = 1.00) -> Rates {
   Rates {
     transport_base: Money.units(base * 100),
-    transport_per_kg: 1.00,
+    transport_per_kg: per_kg,
     dangerous_goods: 40.00,
     dry_ice: Money.units(base * 10),
     oversize: 30.00,
@@ -46,13 +46,20 @@ fn rates(base: Int) -> Rates {
   }
 }
 
-pub fn open_account(name: Str, base: Int = 10, refusal_days: Int? = none) -> Customer {
-  named = json.object().put("name", name).finish()
-  var terms = json.object().put("name", name).put("rates", rates(base))
+pub fn open_account(name: Str, base: Int = 10, refusal_days: Int? = none, per_kg: Money = 1.00) -> Customer {
+  var terms = json.object().put("name", name).put("rates", rates(base, per_kg))
   if refusal_days is some(days) { terms = terms.put("refusal_days", days) }
-  id = staff().post("/accounts", terms.finish()).int_at("id")
-  token = staff().post("/accounts/{id}/holders", named).text_at("token")
-  Customer { id, holder: with_token(name, token) }
+  add_holder(staff().post("/accounts", terms.finish()).int_at("id"), name)
+}
+
+pub fn add_holder(account_id: Int, name: Str) -> Customer {
+  added = staff().post("/accounts/{account_id}/holders", json.object().put("name", name).finish())
+  Customer { id: account_id, holder: with_token(name, added.text_at("token")) }
+}
+
+// The customers of README.md's example. Transport of 2,500 g costs Acme 26.00, and Cobalt 18.00.
+pub fn acme_and_cobalt() -> (Customer, Customer) {
+  (open_account("Acme", 20, per_kg: 2.00), open_account("Cobalt", 12, per_kg: 2.00))
 }
 
 pub fn change_rates(customer: Customer, base: Int, starts_at: Moment? = none) -> Reply {
@@ -83,12 +90,13 @@ pub fn add_grants(customer: Customer, senders: Int, times: Int) {
     """)
 }
 
-// Records a parcel that's billed as 2 kg, whose waybill names one account for every kind of charge.
+// Records a parcel whose waybill names one account for every kind of charge.
 pub fn ship(
   sender: Customer,
   named: Customer,
   receiver_id: Int? = none,
   at: Moment? = none,
+  grams: Int = 1500,
 ) -> Int {
   bill_to = json.object().put("transport", named.id).put("duty", named.id).put("handling", named.id)
   waybill = json.object()
@@ -96,7 +104,7 @@ pub fn ship(
     .put("sender_id", sender.id)
     .put("receiver_id", receiver_id)
     .object("bill_to", bill_to)
-    .put("weight_grams", 1500)
+    .put("weight_grams", grams)
     .put("shipped_at", at)
   staff().post("/shipments", waybill.finish()).int_at("id")
 }
