@@ -1,7 +1,10 @@
 import json
 import keys { KeyChecks }
+import sim
+import tasks
 import server/scenarios { wait }
 import server/test_db
+import ./charges
 import ./scene {
   Customer, acme_and_cobalt, authorize, charge, issue, open_account, refuse, ship, staff,
   with_server,
@@ -84,12 +87,9 @@ test "revoking again under a new idempotency key stores nothing" {
 
 // ## Revoking a grant that has others like it
 
-data Grant { id: Int, granted_at: Moment, revoked_at: Moment? }
-Grant is json.Json
-
 // Returns every account's, oldest first.
-fn grants() -> List<Grant> {
-  json.decode<List<Grant>>(staff().get("/authorizations").json_at("items"))
+fn grants() -> List<Authorization> {
+  json.decode<List<Authorization>>(staff().get("/authorizations").json_at("items"))
 }
 
 fn revoke_as(customer: Customer, id: Int) {
@@ -152,5 +152,84 @@ test "a late retry of a revocation doesn't end a newer grant" {
     expect grants() == before
     expect before.map(listed => listed.revoked_at is none) == [false, true]
     expect verdict_on_next_parcel(acme, cobalt) == "authorized"
+  })
+}
+
+fn Authorization.is_like(self, other: Authorization) -> Bool {
+  (@account_id, @kind, @sender_id) == (other.account_id, other.kind, other.sender_id)
+}
+
+// Charges the parcel, and returns the authorization that its payer is held to.
+fn held_to(parcel: Int, kind: Kind) -> Int? {
+  added = scene.post_charge(parcel, if kind == :duty { scene.duty } else { scene.transport })
+  json.decode<charges.Line>(added.json_at("lines.0")).authorization_id
+}
+
+fn check_revoking(chosen: Authorization, payer: Customer, sender: Customer) {
+  covered_by = held_to(ship(sender, named: payer), chosen.kind)
+  (earlier_parcel, before, began) = (ship(sender, named: payer), grants(), Clock.now())
+  revoke_as(payer, chosen.id)
+  after = grants()
+
+  // Nothing changes for a parcel that had already left.
+  expect held_to(earlier_parcel, chosen.kind) == covered_by
+  if chosen.revoked_at is not none {
+    expect after == before
+    return
+  }
+
+  // No later parcel is held to a grant like the one that the holder ended.
+  if held_to(ship(sender, named: payer), chosen.kind) is some(id) {
+    expect not after[id - 1].is_like(chosen)
+  }
+
+  // Those that stood end at one moment, and no other grant is touched.
+  ended_at = after[chosen.id - 1].revoked_at else panic("the grant still stands")
+  expect began <= ended_at <= Clock.now()
+  for at, was in before {
+    ends = was.is_like(chosen) and was.revoked_at is none
+    expect after[at] == if ends { Authorization { ..was, revoked_at: ended_at } } else { was }
+  }
+}
+
+test "whatever was granted, revoking frees later parcels and changes nothing else" (
+  _seed: sim.Seed,
+) {
+  set_time_limit(2m)
+  with_server(() => {
+    customers = [open_account("ann"), open_account("bo")]
+    for _ in 0..8 {
+      for customer in customers {
+        for kind in [Kind.transport, Kind.duty] {
+          for sender_id in [none, some(customers[0].id), some(customers[1].id)] {
+            if Sim.below(3) == 0 { _ = authorize(customer, kind, sender_id) }
+          }
+        }
+      }
+
+      if grants().is_empty() { continue }
+      chosen = sim.one_of(grants())
+      sender_id = chosen.sender_id?.value else sim.one_of(customers).id
+      check_revoking(chosen, customers[chosen.account_id.value - 1], customers[sender_id - 1])
+    }
+  })
+}
+
+// Granting counts the last day's grants anyway, so an older one is the harder case.
+test "a grant that races a revocation is either ended by it or dated after it" (_seed: sim.Seed) {
+  set_time_limit(2m)
+  with_server(() => {
+    ann = open_account("ann")
+    colleague = scene.add_holder(ann.id, "al")
+    ids = Kind.all.map(kind => authorize(ann, kind))
+    scene.skip(sim.one_of([48h, 0s]))
+
+    for at, kind in Kind.all {
+      (_, raced) = tasks.all(() => revoke_as(ann, ids[at]), () => authorize(colleague, kind))
+      listed = grants()
+      ended_at = listed[at].revoked_at else panic("the grant still stands")
+      new = listed.first_where(row => row.id == raced) else panic("the grant was lost")
+      expect new.revoked_at == if new.granted_at <= ended_at { some(ended_at) } else { none }
+    }
   })
 }

@@ -153,9 +153,14 @@ fn Model.authorize(edit self, who: Who, customer: Customer, kind: Kind, sender: 
 }
 
 fn Model.revoke(edit self, customers: [Customer], at: Int) {
-  edit grant = @grants[at]
-  expect customers[Int(grant.who)].holder.delete("/authorizations/{at + 1}").status() == 204
-  grant.until = grant.until else Clock.now()
+  Grant { who, kind, sender, until, .. } = @grants[at]
+  expect customers[Int(who)].holder.delete("/authorizations/{at + 1}").status() == 204
+  if until is not none { return }
+  for edit grant in @grants {
+    if (grant.who, grant.kind, grant.sender) == (who, kind, sender) {
+      grant.until = grant.until else Clock.now()
+    }
+  }
 }
 
 fn Model.ship(edit self, waybill: Waybill, shipped_at: Moment) {
