@@ -7,8 +7,6 @@ SPEC.md leaves these open. Each has the answer that the program gives today.
   or closed accounts.
 - **When a clerk is shut out, what about the users it added?** They keep working, and nothing records who
   added them. The alternative is to record that, and to list or revoke them with the clerk.
-- **Does revoking an authorization end others that overlap it?** No. One that was granted twice has to
-  be revoked twice.
 - **How old may a parcel be when it's recorded?** Any age. So a mistyped year gets the opening contract's
   rates and no authorization, for good. The alternative is a limit, such as a year.
 
@@ -21,6 +19,9 @@ SPEC.md leaves these open. Each has the answer that the program gives today.
 6. If I refuse in time a line that I never authorized, on a parcel that I didn't send, my invoice is
    credited with all of it, once. No other refusal moves any money.
 7. No other customer sees my invoices or rates, or refuses or authorizes anything in my name.
+8. When I end an authorization, no like grant that I had made by then covers a parcel shipped afterwards.
+9. Revoking never changes whether a parcel that was shipped before it is covered, and never touches
+   another account's authorizations.
 
 ## Other rules
 - A charge goes first to the account that the waybill names for its kind, then to the receiver, then
@@ -35,6 +36,9 @@ SPEC.md leaves these open. Each has the answer that the program gives today.
   however much later it's billed or rebilled.
 - A charge is still looking for a payer if it's on no invoice, or has been rebilled to someone who
   could still refuse it.
+- Grants are alike if they have the same account, kind and `sender_id`, whichever holder made them. One
+  for any sender isn't like one for a named sender. Revoking ends all that are alike at one moment.
+- Revoking a grant that has already ended gets 204 and changes nothing, even if a like one stands.
 - A contract can't be backdated. Of two that start at the same moment, the one added later counts.
   An account's opening contract also covers parcels that were shipped before it was opened.
 - A line is priced once. A contract, grant or revocation that's still being saved at that moment

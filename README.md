@@ -54,7 +54,7 @@ flat fee for the service. Fields marked `?` are optional.
 | For holders | |
 |-|-|
 | `POST /authorizations` | Agrees to pay a `kind` of charge on parcels from `sender_id`, which is null for any sender |
-| `DELETE /authorizations/:id` | Ends that, for parcels shipped from now on |
+| `DELETE /authorizations/:id` | Ends that, and the account's others with the same `kind` and `sender_id`, for parcels shipped from now on. If it has already ended, nothing changes |
 | `POST /lines/:id/refusal` | `reason`. The reply is 201, with a `verdict` of `upheld`, `authorized`, `too_late` or `last_resort` |
 
 | For both | A holder sees only its own |
@@ -103,6 +103,8 @@ replies and balances, the staff's list, the limits on input, and who may see and
 - try to break the database's rules behind the server's back, and search for a request that gets a 500;
 - compare the service with plain models, on 108 kinds of charge, and on generated runs that mix charges,
   invoices and refusals with new contracts, revocations and missed deadlines;
+- revoke among generated grants, billing a parcel from before and one from after, and race a revocation
+  with a like grant;
 - race callers and two real copies, and inject crashes and lost replies into recording a charge, issuing
   an invoice and refusing a line;
 - call every route as another customer, and check that no reply to a charge's later payers depends on who

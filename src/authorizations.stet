@@ -6,7 +6,7 @@ import server/db { Page, Tx }
 import server/http { Created }
 import server/row
 import server/verbs { Verbs }
-import ./access { AccountId, Holder, Viewer }
+import ./access { AccountId, Authorizations, Holder, Viewer }
 import ./inputs { OfAccount, Paging }
 import ./pricing { Kind }
 
@@ -63,18 +63,40 @@ fn grant(holder: Holder, edit tx: Tx, new: NewAuthorization) -> Created<Authoriz
     )
   }
 
+  // Reading what a revocation would end makes the two conflict if they overlap, so one is run
+  // again. Otherwise this grant could be dated before the revocation, and still be missed by it.
+  _ = tx.one<Int>("select count(*) from {standing(holder, new.kind, sender_id)}")
+
   Created(row.required(tx.execute_one<Authorization>("""
     insert into {holder.authorizations()} (account_id, kind, sender_id, granted_at, granted_by)
     values ({holder.account_id}, {new.kind}, {sender_id}, {now}, {holder.user_id}) returning *
     """)))
 }
 
-// The row stays, since it still covers the parcels that were shipped while it stood.
+// The account's grants of this kind and sender that haven't ended, whichever holder made them.
+fn standing(
+  holder: Holder,
+  kind: Kind,
+  sender_id: AccountId?,
+) -> sql.Writable<Authorizations, sql.Everyone> {
+  rows = holder.authorizations().where("kind = {kind} and revoked_at is null")
+
+  // `is not distinct from` couldn't use the index.
+  if sender_id is some(id) {
+    rows.where("sender_id = {id}")
+  } else {
+    rows.where("sender_id is null")
+  }
+}
+
+// Ends the grant and those like it. The rows stay, since they still cover the parcels that were
+// shipped while they stood.
 fn revoke(holder: Holder, edit tx: Tx, id: Int) {
-  tx.must_change("""
-    update {holder.authorizations()} set revoked_at = coalesce(revoked_at, {Clock.now()})
-    where id = {id}
-    """)
+  chosen = error.found(tx.find<Authorization>(holder.authorizations(), id))
+  if chosen.revoked_at is not none { return }  // A late retry mustn't end a newer grant.
+  tx.execute(
+    "update {standing(holder, chosen.kind, chosen.sender_id)} set revoked_at = {Clock.now()}"
+  )
 }
 
 fn list_authorizations(

@@ -46,7 +46,12 @@ fn rates(base: Int, per_kg: Money = 1.00) -> Rates {
   }
 }
 
-pub fn open_account(name: Str, base: Int = 10, refusal_days: Int? = none, per_kg: Money = 1.00) -> Customer {
+pub fn open_account(
+  name: Str,
+  base: Int = 10,
+  refusal_days: Int? = none,
+  per_kg: Money = 1.00,
+) -> Customer {
   var terms = json.object().put("name", name).put("rates", rates(base, per_kg))
   if refusal_days is some(days) { terms = terms.put("refusal_days", days) }
   add_holder(staff().post("/accounts", terms.finish()).int_at("id"), name)
