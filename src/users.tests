@@ -1,6 +1,10 @@
 import keys { KeyChecks }
 import tasks
-import server/scenarios { Reply, anonymous, served_routes, wait }
+import server/db { Schema }
+import server/scenarios { Reply, TestClient, anonymous, served_routes, wait }
+import server/test_db
+import ./database
+import ./main
 import ./scene { open_account, staff, with_server, with_token }
 
 with scenarios
@@ -70,4 +74,58 @@ test "no route serves a caller whose token was revoked while its request was arr
 
     expect served == []
   })
+}
+
+// ## Who added whom, and who's shut out
+
+fn client_of(added: Reply) -> TestClient {
+  with_token("user {added.int_at("id")}", added.text_at("token"))
+}
+
+test "staff see that a dismissed clerk is shut out, and the users that it added" {
+  with_server(() => {
+    (_, cobalt) = scene.acme_and_cobalt()  // Their holders are users 2 and 3.
+    kim = client_of(staff().post("/staff", `{"name":"Kim"}`))
+    clerk = client_of(kim.post("/staff", `{"name":"Kim"}`))
+    holder = client_of(kim.post("/accounts/{cobalt.id}/holders", `{"name":"Cy"}`))
+    expect staff().delete("/users/4/token").status() == 204
+
+    listed = staff().get("/users")
+    expect listed.json_at("items.0") == `{"id":1,"name":"admin","role":"staff","revoked":false}`
+    expect listed.json_at("items.3")
+      == `{"id":4,"name":"Kim","role":"staff","revoked":true,"added_by":1}`
+
+    by_kim = staff().get("/users?added_by=4")
+    expect by_kim.int_at("items.size") == 2
+    expect by_kim.json_at("items.0")
+      == `{"id":5,"name":"Kim","role":"staff","revoked":false,"added_by":4}`
+    expect by_kim.json_at("items.1")
+      == `{"id":6,"name":"Cy","role":"holder","account_id":2,"revoked":false,"added_by":4}`
+    expect [kim, clerk, holder].map(user => user.get("/accounts").status()) == [401, 200, 200]
+    expect holder.get("/users").status() == 403 and holder.get("/users?added_by=4").status() == 403
+
+    for unknown in [0, -1, 99, Int.max_value()] {
+      expect staff().get("/users?added_by={unknown}").json_at("items") == "[]"
+    }
+  })
+}
+
+const steps_before_added_by = 38
+
+const older_users: Sql = """
+  insert into app_user (name, role, token_hash) values ('Kim', 'staff', null), ('Lee', 'staff', 'hash')
+  """
+
+test "users from before the upgrade list as revoked or not, with no added_by" {
+  test_db.run(
+    main.main,
+    database.Migrations.steps[..steps_before_added_by],
+    inserts: [older_users],
+    () => {
+      listed = staff().get("/users")
+      expect listed.json_at("items.1") == `{"id":2,"name":"Kim","role":"staff","revoked":true}`
+      expect listed.json_at("items.2") == `{"id":3,"name":"Lee","role":"staff","revoked":false}`
+      expect staff().get("/users?added_by=1").json_at("items") == "[]"
+    },
+  )
 }
