@@ -1,4 +1,6 @@
+import json { Json }
 import keys { KeyChecks }
+import sim
 import tasks
 import server/db { Schema }
 import server/scenarios { Reply, TestClient, anonymous, served_routes, wait }
@@ -107,6 +109,75 @@ test "staff see that a dismissed clerk is shut out, and the users that it added"
     for unknown in [0, -1, 99, Int.max_value()] {
       expect staff().get("/users?added_by={unknown}").json_at("items") == "[]"
     }
+  })
+}
+
+data Listed is Json { id: Int, revoked: Bool, added_by: Int? }
+
+fn listed_users(query: Str = "") -> List<Listed> {
+  json.decode<List<Listed>>(staff().get("/users?{query}").json_at("items"))
+}
+
+data Person { id: Int, client: TestClient, added_by: Int? }
+
+test "whoever adds and revokes whom, the list says who added each user and whose token fails" (
+  _seed: sim.Seed,
+) {
+  set_time_limit(2m)
+  with_server(() => {
+    ann = open_account("ann")
+    var people: List<Person> = [
+      Person { id: 1, client: staff(), added_by: none },
+      Person { id: 2, client: ann.holder, added_by: 1 },
+    ]
+    var revoked = Set<Int>()
+    for _ in 0..20 {
+      actor = sim.one_of(people)
+      if Sim.below(4) == 0 {
+        id = sim.one_of(people).id
+        if actor.client.delete("/users/{id}/token").status() == 204 { revoked.add(id) }
+      } else {
+        added = actor.client.post(
+          sim.one_of(["/staff", "/staff", "/accounts/1/holders"]),
+          `{"name":"Kim"}`,
+        )
+        if added.status() != 201 { continue }
+        people.push(Person { id: added.int_at("id"), client: client_of(added), added_by: actor.id })
+      }
+    }
+
+    expected = people.map(person => Listed {
+      id: person.id,
+      revoked: revoked.has(person.id),
+      added_by: person.added_by,
+    })
+
+    expect listed_users() == expected
+    for person in people {
+      expect person.client.get("/accounts").status()
+        == if revoked.has(person.id) { 401 } else { 200 }
+      expect listed_users("added_by={person.id}")
+        == expected.filter(user => user.added_by == person.id)
+    }
+  })
+}
+
+test "once a clerk is shut out, the list has every user that it was still adding" (
+  _seed: sim.Seed,
+) {
+  set_time_limit(2m)
+  with_server(() => {
+    kim = client_of(staff().post("/staff", `{"name":"Kim"}`))
+    (statuses, seen) = tasks.all(
+      () => tasks.map_index(3, _ => kim.post("/staff", `{"name":"Kim"}`).status()),
+      () => {
+        expect staff().delete("/users/2/token").status() == 204
+        listed_users("added_by=2")
+      },
+    )
+
+    expect statuses.all(status => status is 201 | 401)
+    expect seen.size == statuses.count(status => status == 201)
   })
 }
 
