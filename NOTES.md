@@ -5,8 +5,6 @@ SPEC.md leaves these open. Each has the answer that the program gives today.
 
 - **How is a mistyped waybill or charge corrected?** It can't be yet. SPEC.md has no voids, payments
   or closed accounts.
-- **When a clerk is shut out, what about the users it added?** They keep working, and nothing records who
-  added them. The alternative is to record that, and to list or revoke them with the clerk.
 - **How old may a parcel be when it's recorded?** Any age. So a mistyped year gets the opening contract's
   rates and no authorization, for good. The alternative is a limit, such as a year.
 
@@ -22,6 +20,7 @@ SPEC.md leaves these open. Each has the answer that the program gives today.
 8. When I end an authorization, no like grant that I had made by then covers a parcel shipped afterwards.
 9. Revoking never changes whether a parcel that was shipped before it is covered, and never touches
    another account's authorizations.
+10. Staff can see who added each new user, and `revoked` is true exactly for those who've been shut out.
 
 ## Other rules
 - A charge goes first to the account that the waybill names for its kind, then to the receiver, then
@@ -60,7 +59,8 @@ SPEC.md leaves these open. Each has the answer that the program gives today.
 - A token is shown once. If it's lost, staff revoke it and add the user again. The admin's can only
   be changed in its setting.
 - A revoked token is refused, even for a request that was still arriving. A write that the database had
-  already begun may still be saved.
+  already begun may still be saved, but a clerk adds no user once its revocation has been answered.
+- Revoking a clerk shuts out only that clerk. The users that it added keep working.
 - A staff token can't act in a customer's name, but a clerk who adds a holder is shown its token.
 - Ids count up across all accounts, so a holder can infer how busy the carrier is.
 - No other program writes to the database, so Postgres takes some values on trust.

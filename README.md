@@ -43,7 +43,8 @@ flat fee for the service. Fields marked `?` are optional.
 | `POST /accounts` | `name`, `rates` as above, `refusal_days?` |
 | `POST /accounts/:id/contracts` | New `rates`, from `starts_at?` or now |
 | `POST /staff`, `POST /accounts/:id/holders` | `name`. Replies with the user's `token` |
-| `GET /users`, `DELETE /users/:id/token` | Lists users, and shuts one out |
+| `GET /users` | Each has `revoked`, and the id of the staff user that it was `added_by`. That's left out for the admin, and for users from before it was recorded. Filter by `added_by` |
+| `DELETE /users/:id/token` | Shuts that user out |
 | `POST /shipments` | `tracking_number`, `sender_id`, `receiver_id?`, `weight_grams`, `shipped_at?`, and `bill_to?` with an account for any of `transport`, `duty` and `handling`. The rest go to the sender |
 | `GET /shipments` | Filter by `tracking_number` |
 | `POST /shipments/:id/charges` | `kind`. `duty` takes `duty_paid` and `customs_entry`. `handling` takes a `service`: `dangerous_goods`, `dry_ice`, `oversize` or `saturday_delivery` |
@@ -110,4 +111,6 @@ replies and balances, the staff's list, the limits on input, and who may see and
 - call every route as another customer, and check that no reply to a charge's later payers depends on who
   refused it first, or at what rates;
 - revoke a token in the middle of a request to every route, and repeat every write that a holder can make;
+- compare the list of users with who added each and whose token works, on generated runs, and dismiss a
+  clerk who is still adding users;
 - count the rows that billing a charge reads, beside thousands that don't concern it.

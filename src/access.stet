@@ -20,13 +20,12 @@ pub Role is Json
 pub Role is Row
 
 // A member of the carrier's billing staff.
-pub check Staff {}
+pub check Staff { pub user_id: Int }
 
 pub Staff is verbs.Caller<Text> {
   checks = ["staff"]
   fn admit(take by: http.Staff<Text>, _given: (), edit tx: Tx) -> Staff {
-    _ = signed_in_user(by.id, edit tx)
-    Staff {}
+    Staff { user_id: signed_in_user(by.id, edit tx).id }
   }
 }
 
@@ -61,12 +60,15 @@ data SignedInUser is Row { id: Int, account_id: AccountId? }
 // again, in the route's own transaction.
 fn signed_in_user(caller_id: Str, edit tx: Tx) -> SignedInUser {
   id = caller_id.to_int() else panic("sign_in names each user by a number")
-  current = Users.rows().where("token_hash is not null or id = {admin_id}")
+  current = Users.rows().where("not ({is_revoked()})")
   tx.find<SignedInUser>(current, id) else fail error.new(401, code: "token_revoked")
 }
 
 // The first migration adds this user, who is staff.
 const admin_id = 1
+
+// The admin has no stored token, and can't be revoked.
+pub fn is_revoked() -> sql.Fragment<Users> { "token_hash is null and id <> {admin_id}" }
 
 data TokenOwner is Row { id: Int, role: Role }
 

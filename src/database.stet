@@ -372,5 +372,16 @@ pub Migrations is db.Schema {
           deferrable initially deferred for each row execute function check_new_verdict()
         """,
     ),
+
+    // ## Who added each user
+    // The foreign key also makes adding a user conflict with revoking its clerk's token, since
+    // `token_hash` is a key. So no user turns up after its clerk has been shut out.
+    db.step(
+      "record_added_by",
+      """
+        alter table app_user add column added_by bigint references app_user;
+        create index on app_user (added_by, id)
+        """,
+    ),
   ]
 }

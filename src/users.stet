@@ -37,17 +37,31 @@ fn add_user(
 ) -> http.Response {
   token = auth.new_token()
   id = row.required(tx.execute_one<Int>("""
-    insert into {access.users(staff)} (name, role, account_id, token_hash)
-    values ({name}, {role}, {account_id}, {token.hash}) returning id
+    insert into {access.users(staff)} (name, role, account_id, token_hash, added_by)
+    values ({name}, {role}, {account_id}, {token.hash}, {staff.user_id}) returning id
     """))
 
   http.json(201, json.object().put("id", id).finish()).with_token("token", token)
 }
 
-data User is Json, Row { id: Int, name: Text, role: Role, account_id: AccountId? }
+data User is Json, Row {
+  id: Int,
+  name: Text,
+  role: Role,
+  account_id: AccountId?,
+  revoked: Bool,
+  added_by: Int?,  // It's none for the admin, and for users from before this was recorded.
+}
 
-fn list_users(staff: Staff, edit tx: Tx, paging: Paging) -> Page<User> {
-  tx.page<User>(access.users(staff), "id", paging.page())
+data Filter is http.Query { added_by: Int? }
+
+fn list_users(staff: Staff, edit tx: Tx, filter: Filter, paging: Paging) -> Page<User> {
+  var rows: sql.Rows<User> = """
+    select id, name, role, account_id, {access.is_revoked()} as revoked, added_by
+    from {access.users(staff)}
+    """
+  if filter.added_by is some(id) { rows = rows.where("added_by = {id}") }
+  tx.page<User>(rows, "id", paging.page())
 }
 
 // The user stays, since records say who made them.

@@ -181,6 +181,41 @@ test "once a clerk is shut out, the list has every user that it was still adding
   })
 }
 
+test "a user that the database was still adding isn't saved after its clerk is shut out" {
+  with_server(() => {
+    ann = open_account("ann")
+    kim = client_of(staff().post("/staff", `{"name":"Kim"}`))
+
+    // While the table is small, Postgres takes any two writes to it for a conflict.
+    scene.execute(
+      "insert into app_user (name, role) select 'Lee', 'staff' from generate_series(1, 2000)"
+    )
+    scene.execute("analyze")
+
+    (_, status, _) = tasks.all(
+      () => with db.Pool = db.new_pool(), db.Db = test_db.of_scene() {
+        // This lock holds up Kim's insert, which comes after the check of the token.
+        db.transaction(tx => {
+          until = Clock.now() + 600ms
+          while Clock.now() < until {
+            _ = tx.all<Int>(db.unchecked("select id from account for update"))
+          }
+        })
+      },
+      () => {
+        wait(200ms)
+        kim.post("/accounts/{ann.id}/holders", `{"name":"Eve"}`).status()
+      },
+      () => {
+        wait(400ms)
+        expect staff().delete("/users/3/token").status() == 204
+      },
+    )
+
+    expect status == 401 and listed_users("added_by=3") == []
+  })
+}
+
 const steps_before_added_by = 38
 
 const older_users: Sql = """
