@@ -1,6 +1,7 @@
+import json
 import keys { KeyChecks }
-import server/scenarios { Reply }
-import ./scene { open_account, staff, with_server }
+import server/scenarios { Reply, day }
+import ./scene { charge, issue, open_account, refuse, ship, staff, with_server }
 
 with scenarios
 with Keys, KeyChecks = scene.fake_keys()
@@ -48,5 +49,43 @@ test "a ship time that RFC 3339 can't write in UTC is refused" {
     expect too_early.status() == 400
     earliest = post_waybill(`"tracking_number":"A1","shipped_at":"0000-01-01T01:00:00+01:00"`)
     expect earliest.text_at("shipped_at") == "0000-01-01T00:00:00.000Z"
+  })
+}
+
+// ## A parcel's age
+
+fn post_shipped_at(shipped_at: Moment) -> Reply {
+  post_waybill(`"tracking_number":"A1","shipped_at":` + json.encode(shipped_at))
+}
+
+test "a parcel that's over 180 days old is refused, and can then be recorded with today's date" {
+  age = each(day * 180 + 1s, day * 365)
+  with_server(() => {
+    _ = open_account("ann")
+    refused = post_shipped_at(Clock.now() - age)
+    expect refused.status() == 400 and refused.text_at("code") == "too_old"
+    expect staff().get("/shipments").int_at("items.size") == 0
+    expect post_shipped_at(Clock.now()).status() == 201
+  })
+}
+
+test "a parcel that's 180 days old can be recorded" {
+  with_server(() => {
+    _ = open_account("ann")
+    expect post_shipped_at(Clock.now() - day * 180 + 1s).status() == 201  // The request takes time.
+  })
+}
+
+test "a recorded parcel can be charged, invoiced, refused and rebilled 400 days later" {
+  with_server(() => {
+    (acme, cobalt) = scene.acme_and_cobalt()
+    parcel = ship(acme, named: cobalt, grams: 2500)
+    scene.skip(day * 400)
+
+    id = charge(parcel)
+    _ = issue(cobalt)
+    expect refuse(cobalt, id).text_at("verdict") == "upheld"
+    expect scene.history(id)
+      == ["{cobalt.id} third_party 18.00 credited", "{acme.id} sender 26.00 pending"]
   })
 }
