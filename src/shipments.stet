@@ -59,6 +59,11 @@ data NewShipment is Json {
 }
 
 fn add_shipment(staff: Staff, edit tx: Tx, new: NewShipment) -> Created<Shipment> {
+  // A parcel is only recorded with a ship time in the last 180 days.
+  claim if succeeds and new.shipped_at is some(given) {
+    any Clock.now returned recorded_at { 0s <= recorded_at - given.moment() <= 24h * 180 }
+  }
+
   // Until a parcel is shipped, the contracts and authorizations that apply to it can still change.
   now = Clock.now()
   shipped_at = new.shipped_at?.moment() else now
