@@ -1,12 +1,8 @@
 # Notes
 
 ## Open questions
-SPEC.md leaves these open. Each has the answer that the program gives today.
-
 - **How is a mistyped waybill or charge corrected?** It can't be yet. SPEC.md has no voids, payments
   or closed accounts.
-- **How old may a parcel be when it's recorded?** Any age. So a mistyped year gets the opening contract's
-  rates and no authorization, for good. The alternative is a limit, such as a year.
 
 ## Rules that must always hold
 1. Nobody is charged twice: a charge is live on only one invoice at a time.

@@ -64,11 +64,14 @@ flat fee for the service. Fields marked `?` are optional.
 | `GET /contracts`, `/authorizations`, `/invoices`, `/refusals` | Filter by `account_id` |
 | `GET /invoices/:id`, `GET /invoices/:id/lines` | An invoice has its `total`, what's been `credited`, the `balance` and `refuse_by` |
 
+A parcel has to be recorded within 180 days (of 24 hours) of being shipped. An older `shipped_at` gets
+400 with the code `too_old`. Once it's recorded, it can be charged, invoiced, refused and rebilled at any age.
+
 A list has up to 100 `items`, and a `next` to pass as `after`. Send an `idempotency-key` header to make
 a write safe to retry. Times are RFC 3339. `GET /healthz` needs no token.
 
 ## What's proved, checked and tested
-**Proved,** in src/billing.stet, src/pricing.stet, src/ledger.stet and src/refusals.stet:
+**Proved,** in src/billing.stet, src/pricing.stet, src/ledger.stet, src/refusals.stet and src/shipments.stet:
 - The payer that's chosen is the named account, else a responsible receiver, else the sender, and is
   never one of those found to have been released by an upheld refusal. Its role is its part in the parcel.
 - Duty is priced at exactly what was paid, transport at the base plus each kilogram begun, and handling
@@ -79,6 +82,8 @@ a write safe to retry. Times are RFC 3339. `GET /healthz` needs no token.
   releases the sender, and there's always a next payer.
 - That verdict is reached from the line and the deadline that were read, and from the clock. The charge is
   sent on to another payer exactly when it's upheld.
+- A waybill that gives a ship time is only accepted if that's within the last 180 days, and the check on
+  it lets every such time through.
 
 The proofs stop at SQL. They don't say which rows a query finds, or what's saved or replied.
 

@@ -58,16 +58,31 @@ data NewShipment is Json {
   shipped_at: time.Timestamp?,
 }
 
+const max_age_days = 180
+
+fn check_ship_time(shipped_at: Moment, now: Moment) {
+  claim succeeds == (0s <= now - shipped_at <= 24h * 180)
+
+  // Until a parcel is shipped, the contracts and authorizations that apply to it can still change.
+  error.check(shipped_at <= now, "a parcel is recorded once it's shipped", code: "not_yet_shipped")
+
+  // A waybill can't be corrected, so a mistyped year has to be caught here.
+  error.check(
+    now - shipped_at <= 24h * max_age_days,
+    "a parcel is recorded within {max_age_days} days of being shipped",
+    code: "too_old",
+  )
+}
+
 fn add_shipment(staff: Staff, edit tx: Tx, new: NewShipment) -> Created<Shipment> {
   // A parcel is only recorded with a ship time in the last 180 days.
   claim if succeeds and new.shipped_at is some(given) {
     any Clock.now returned recorded_at { 0s <= recorded_at - given.moment() <= 24h * 180 }
   }
 
-  // Until a parcel is shipped, the contracts and authorizations that apply to it can still change.
   now = Clock.now()
   shipped_at = new.shipped_at?.moment() else now
-  error.check(shipped_at <= now, "a parcel is recorded once it's shipped", code: "not_yet_shipped")
+  check_ship_time(shipped_at, now)
 
   transport = new.bill_to.transport else new.sender_id
   duty = new.bill_to.duty else new.sender_id

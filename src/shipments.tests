@@ -46,9 +46,11 @@ test "a ship time that RFC 3339 can't write in UTC is refused" {
   with_server(() => {
     _ = open_account("ann")
     too_early = post_waybill(`"tracking_number":"A1","shipped_at":"0000-01-01T00:00:00+23:59"`)
-    expect too_early.status() == 400
+    expect too_early.status() == 400 and too_early.text_at("field") == "shipped_at"
     earliest = post_waybill(`"tracking_number":"A1","shipped_at":"0000-01-01T01:00:00+01:00"`)
-    expect earliest.text_at("shipped_at") == "0000-01-01T00:00:00.000Z"
+    expect earliest.text_at("code") == "too_old"
+    with_offset = post_waybill(`"tracking_number":"A1","shipped_at":"2027-01-01T01:00:00+01:00"`)
+    expect with_offset.text_at("shipped_at") == "2027-01-01T00:00:00.000Z"
   })
 }
 
@@ -74,6 +76,15 @@ test "a parcel that's 180 days old can be recorded" {
     _ = open_account("ann")
     expect post_shipped_at(Clock.now() - day * 180 + 1s).status() == 201  // The request takes time.
   })
+}
+
+test "the limit is exactly 180 days of 24 hours" {
+  now = time.Timestamp.parse("2027-03-01T09:00:00Z").moment()
+  oldest = time.Timestamp.parse("2026-09-02T09:00:00Z").moment()
+  check_ship_time(oldest, now)
+  for excess in [1us, 1s] {
+    expect check_ship_time(oldest - excess, now) fails error.Error { status: 400, .. }
+  }
 }
 
 test "a recorded parcel can be charged, invoiced, refused and rebilled 400 days later" {
