@@ -35,7 +35,7 @@ pub fn staff() -> TestClient { with_token("admin", admin_token) }
 pub data Customer { id: Int, holder: TestClient }
 
 // Transport costs `base` and `per_kg` a kilogram. Dry ice costs a tenth of `base`.
-fn rates(base: Int, per_kg: Money = 1.00) -> Rates {
+pub fn rates(base: Int, per_kg: Money = 1.00) -> Rates {
   Rates {
     transport_base: Money.units(base * 100),
     transport_per_kg: per_kg,
