@@ -1,5 +1,6 @@
 import json
 import keys { KeyChecks }
+import sim
 import server/scenarios
 import ./scene { open_account, staff, with_server }
 
@@ -44,6 +45,54 @@ test "blank and garbled names that are already saved still list" {
       for named in Named.all {
         expect staff().get(named.list).text_at("items.0.name") == name
       }
+    }
+  })
+}
+
+// Unicode's White_Space. The zero-width characters aren't in it.
+fn is_white_space(code: Int) -> Bool {
+  code is 0x09..=0x0d | 0x20 | 0x85 | 0xa0 | 0x1680 | 0x2000..=0x200a | 0x2028 | 0x2029 | 0x202f
+    | 0x205f | 0x3000
+}
+
+test "a name may have any character but a control, and needs one that isn't white space" {
+  set_time_limit(2m)
+  for code in 0..=0x10ffff {
+    char = Char.of(u32(code)) else continue
+    is_printable = 0x20 <= code <= 0x7e or code >= 0xa0
+    for among_letters in ["{char}A", "A{char}B", "A{char}"] {
+      expect (Name.of(among_letters) is not none) == is_printable
+    }
+
+    for alone in ["{char}", " {char}\u{3000}"] {
+      expect (Name.of(alone) is not none) == (is_printable and not is_white_space(code))
+    }
+  }
+}
+
+test "every route saves just the names that the type allows, unchanged" (
+  named: Named,
+  _seed: sim.Seed,
+) {
+  set_time_limit(2m)
+  pieces = [
+    "A",
+    " ",
+    "\u{a0}",
+    "\u{200b}",
+    "\u{2028}",
+    "e\u{301}",
+    "📦",
+    "\"",
+    "\\",
+    "\t",
+    "\u{9f}",
+  ]
+  with_server(() => {
+    _ = open_account("ann")
+    for _ in 0..10 {
+      name = List.filled_by(Sim.below(4), _ => sim.one_of(pieces)).join("")
+      expect named.try_name(name) == if Name.of(name) is none { none } else { some(name) }
     }
   })
 }
