@@ -52,6 +52,9 @@
   is at most 100,000, duty 100,000,000, a weight 5,000 kg, a name 200 characters, a reason 2,000,
   and the time to refuse 3,650 days. An account can grant 10,000 authorizations a day, of which 10
   may have the same kind and sender.
+- A new account's or user's name can't be all white space (Unicode's White_Space, which leaves out the
+  zero-width characters), or have a character in U+0000 to U+001F or U+007F to U+009F. Any other is
+  saved exactly as sent. Names that are already saved still list.
 - A token is shown once. If it's lost, staff revoke it and add the user again. The admin's can only
   be changed in its setting.
 - A revoked token is refused, even for a request that was still arriving. A write that the database had
