@@ -33,7 +33,8 @@
   could still refuse it.
 - Grants are alike if they have the same account, kind and `sender_id`, whichever holder made them. One
   for any sender isn't like one for a named sender. Revoking ends all that are alike at one moment.
-- Revoking a grant that has already ended gets 204 and changes nothing, even if a like one stands.
+- Revoking a grant that has already ended gets 204 and changes nothing, even if a like one stands. So a
+  like grant that an earlier release left standing still covers parcels until it's revoked itself.
 - A contract can't be backdated. Of two that start at the same moment, the one added later counts.
   An account's opening contract also covers parcels that were shipped before it was opened.
 - A line is priced once. A contract, grant or revocation that's still being saved at that moment
