@@ -1,22 +1,27 @@
 # Notes
 
 ## Open questions
-- **How is a mistyped waybill or charge corrected?** It can't be yet. SPEC.md has no voids, payments
-  or closed accounts.
+None.
 
 ## Rules that must always hold
 1. Nobody is charged twice: a charge is live on only one invoice at a time.
 2. A charge never returns to a party whose refusal of it was upheld.
-3. No charge is left without a payer: the sender pays when nobody else does.
-4. Duty is billed at exactly the amount paid, whoever ends up with the bill.
+3. No charge is left without a payer, unless it's void: the sender pays when nobody else does.
+4. Duty is billed at exactly the amount paid, as last corrected, whoever ends up with the bill.
 5. I pay at my own contract's rates, and never at those of whoever refused before me.
 6. If I refuse in time a line that I never authorized, on a parcel that I didn't send, my invoice is
-   credited with all of it, once. No other refusal moves any money.
+   credited with all of it, once. If staff had withdrawn the line, that was its credit. No other refusal
+   moves any money.
 7. No other customer sees my invoices or rates, or refuses or authorizes anything in my name.
 8. When I end an authorization, no like grant that I had made by then covers a parcel shipped afterwards.
 9. Revoking never changes whether a parcel that was shipped before it is covered, and never touches
    another account's authorizations.
 10. Staff can see who added each new user, and `revoked` is true exactly for those who've been shut out.
+11. However corrections, refusals and invoices interleave, what stands billed for a charge, on invoices
+    after credits or pending, is exactly its present payer's price at the latest figure, or nothing if
+    it's void. No line is credited twice.
+12. A correction never changes who pays, and neither it nor a void touches an earlier payer's line or credit.
+13. I'm never shown a correction that was made to another customer's line.
 
 ## Other rules
 - A charge goes first to the account that the waybill names for its kind, then to the receiver, then
@@ -26,11 +31,13 @@
 - The sender can refuse a line, and that goes in the trail, but it's never upheld.
 - The service gives each refusal its verdict at once. Staff can't overrule it.
 - The deadline for refusing is 30 days after the invoice is issued, unless the account was opened
-  with another number. A rebilled line gets the deadline of its new invoice.
+  with another number. A rebilled or corrected line gets the deadline of its new invoice, even if the
+  old one was missed.
 - The contract and the authorizations that count are those in force when the parcel was shipped,
-  however much later it's billed or rebilled.
+  however much later it's billed, rebilled or corrected.
 - A charge is still looking for a payer if it's on no invoice, or has been rebilled to someone who
-  could still refuse it.
+  could still refuse it. A void one never is. Withdrawing a line doesn't release its account, or make
+  the charge `rebilled`.
 - Grants are alike if they have the same account, kind and `sender_id`, whichever holder made them. One
   for any sender isn't like one for a named sender. Revoking ends all that are alike at one moment.
 - Revoking a grant that has already ended gets 204 and changes nothing, even if a like one stands. So a
@@ -38,14 +45,19 @@
 - A contract can't be backdated. Of two that start at the same moment, the one added later counts.
   An account's opening contract also covers parcels that were shipped before it was opened.
 - A line is priced once. A contract, grant or revocation that's still being saved at that moment
-  doesn't count for it.
+  doesn't count for it, but does for the line that a correction adds.
+- A waybill is never corrected. A new weight is the transport charge's alone, so the parcel's duty and
+  handling lines show the declared one.
+- A correction with the wrong figure for its charge gets 400 even if the charge is void, and `void` comes
+  before `unchanged`. A figure that's null counts as left out.
 - A parcel can't be recorded before it's shipped, or twice under one tracking number. Tracking
   numbers and customs entries are 1 to 40 capital letters and digits.
 - A parcel has at most one transport charge, one charge for each handling service, and one duty
-  charge for each customs entry.
+  charge for each customs entry. Void ones count.
 - An account that's both the sender and the receiver counts as the sender.
 - A refusal at the very moment of the deadline is in time. A second refusal of a line gets 409,
-  whatever the first one's verdict. Refusing one of a parcel's charges doesn't affect its others.
+  whatever the first one's verdict. Its code is `withdrawn` if the line has been. Refusing one of a
+  parcel's charges doesn't affect its others.
 - A holder isn't told who else was billed for a charge, or at what price.
 - An invoice takes the account's oldest 10,000 pending lines, and the rest wait for the next. An
   account with no pending lines gets no invoice.
