@@ -234,6 +234,26 @@ pub fn Viewer.refusals(self) -> sql.Rows<Refusals> {
   if @only_account is some(id) { rows.where("account_id = {id}") } else { rows }
 }
 
+// ## Corrections
+
+pub type Corrections {}
+Corrections is tables.Shared { name = "correction" }
+pub type CorrectionId = Id<Corrections>
+
+pub Corrections is row_ids.Table {
+  Key = Int
+  fn column() -> row_ids.Column { Corrections.whole().ids_in("id") }
+}
+
+pub fn corrections(_: Staff) -> sql.Writable<Corrections, sql.Everyone> { Corrections.rows() }
+
+// A holder sees only those that withdrew a line from its own invoices.
+pub fn Viewer.corrections(self) -> sql.Rows<Corrections> {
+  rows = Corrections.rows().read_only()
+  id = @only_account else return rows
+  rows.where("account_id = {id} and invoice_id is not null")
+}
+
 // ## The carrier's books
 // Every account's rows, with no caller. package.stet lets only ledger.stet have them.
 

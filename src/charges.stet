@@ -8,6 +8,7 @@ import server/http { Created }
 import server/verbs { Verbs }
 import ./access { AccountId, ChargeId, ShipmentId, Staff }
 import ./billing { PayerRole }
+import ./corrections { Correction }
 import ./inputs { Paging, Reference }
 import ./ledger
 import ./pricing { DutyPaid, Item, Kind, Money, Service }
@@ -37,8 +38,9 @@ pub fn Charge.item(self) -> Item {
   }
 }
 
-// A pending line waits for its account's next invoice. A credited one's refusal was upheld.
-pub type LineStatus = pending | invoiced | credited
+// A pending line waits for its account's next invoice. A credited one's refusal was upheld. Staff
+// took back a withdrawn one, before or after it was invoiced, and that releases nobody.
+pub type LineStatus = pending | invoiced | credited | withdrawn
 pub LineStatus is Json
 pub LineStatus is Row
 
@@ -55,12 +57,15 @@ pub data Line is Json, Row {
   invoice_id: Int?,
 }
 
-// A charge and all that has happened to it, oldest first. The last line is its present payer's.
+// A charge and all that has happened to it, oldest first. Unless it's void, the last line is its
+// present payer's.
 pub data Trail is Json {
   charge: format.Flat<Charge>,
+  void: Bool,
   shipment: Shipment,
   lines: List<Line>,
   refusals: List<Refusal>,
+  corrections: List<Correction>,
 }
 
 pub fn trails(staff: Staff, edit tx: Tx, charges: [Charge]) -> List<Trail> {
@@ -71,16 +76,22 @@ pub fn trails(staff: Staff, edit tx: Tx, charges: [Charge]) -> List<Trail> {
     "select * from {access.refusals(staff)} where charge_id = any({ids}) order by id"
   )
 
+  corrections = tx.all<Correction>(
+    "select * from {access.corrections(staff)} where charge_id = any({ids}) order by id"
+  )
+
   shipment_ids = charges.map(charge => charge.shipment_id)
   parcels =
     tx.all<Shipment>("select * from {access.shipments(staff)} where id = any({shipment_ids})")
 
   charges.map(charge => Trail {
     charge: format.Flat(charge),
+    void: corrections.any(correction => correction.charge_id == charge.id and correction.void),
     shipment: parcels.first_where(parcel => parcel.id == charge.shipment_id)
       else panic("a foreign key gives each charge a shipment"),
     lines: lines.filter(line => line.charge_id == charge.id),
     refusals: refusals.filter(refusal => refusal.charge_id == charge.id),
+    corrections: corrections.filter(correction => correction.charge_id == charge.id),
   })
 }
 

@@ -383,5 +383,118 @@ pub Migrations is db.Schema {
         create index on app_user (added_by, id)
         """,
     ),
+
+    // ## Corrections, and the lines that they withdraw
+    // An older build would leave their credits off its invoices, so it mustn't start.
+    db.step(
+      "create_correction",
+      """
+        create table correction (
+          id bigserial primary key,
+          charge_id bigint not null references charge,
+          reason text not null,
+          void boolean not null,
+          duty_paid numeric(16, 2),
+          weight_grams integer,
+          corrected_at timestamptz not null,
+          corrected_by bigint not null references app_user,
+          line_id bigint not null references line,
+          account_id bigint not null references account,
+          withdrew boolean not null,
+          credit numeric(16, 2) not null,
+          invoice_id bigint references invoice,
+          constraint one_figure_or_void
+            check (num_nonnulls(duty_paid, weight_grams) = case when void then 0 else 1 end),
+          constraint credits_only_what_it_withdrew
+            check (withdrew or credit = 0 and invoice_id is null));
+        create unique index withdrawn_once on correction (line_id) where withdrew;
+        create index on correction (charge_id, id);
+        create index on correction (account_id, id);
+        create index on correction (invoice_id) where invoice_id is not null
+        """,
+    ).block_rollback(),
+    db_rules.on_update("correction_is_final", "correction", "false"),
+    db_rules.on_delete("correction_is_kept", "correction", "false"),
+
+    db.step(
+      "withdraw_lines",
+      """
+        alter table line
+          drop constraint line_status_check,
+          add constraint line_status_check
+            check (status in ('pending', 'invoiced', 'credited', 'withdrawn')),
+          drop constraint line_check,
+          add constraint line_check
+            check (status = 'withdrawn' or (status = 'pending') = (invoice_id is null));
+        drop index live_once;
+        create unique index live_once on line (charge_id) where status in ('pending', 'invoiced')
+        """,
+    ),
+    db_rules.on_update(
+      "line_only_moves_on_or_out",
+      "line",
+      """
+        (new.charge_id, new.account_id, new.role, new.amount)
+          = (old.charge_id, old.account_id, old.role, old.amount)
+        and (old.status = 'pending' and new.status = 'invoiced'
+          or old.status in ('pending', 'invoiced') and new.status in ('credited', 'withdrawn')
+            and new.invoice_id is not distinct from old.invoice_id)
+        """,
+    ),
+    db_rules.drop("line_only_moves_on"),
+    db_rules.always(
+      "charge_has_payer_unless_void",
+      "charge",
+      """
+        exists (select 1 from line where charge_id = charge.id and status in ('pending', 'invoiced'))
+          <> exists (select 1 from correction where charge_id = charge.id and void)
+        """,
+    ),
+    db_rules.drop("charge_has_payer"),
+
+    // These are plain triggers, because db_rules would also run for each line of a new invoice.
+    db.step(
+      "check_withdrawal",
+      """
+        create function check_withdrawal() returns trigger language plpgsql
+          set search_path from current set enable_seqscan = off set jit = off
+        as $$ begin
+          if not exists (
+            select 1 from correction
+            where line_id = new.id and withdrew and invoice_id is not distinct from new.invoice_id
+              and credit = case when new.invoice_id is null then 0 else new.amount end)
+          then raise sqlstate '23R01' using constraint = 'credited_in_full_if_withdrawn'; end if;
+          return null;
+        end $$;
+        create constraint trigger check_withdrawal after insert or update on line
+          deferrable initially deferred for each row when (new.status = 'withdrawn')
+          execute function check_withdrawal()
+        """,
+    ),
+    db.step(
+      "check_new_correction",
+      """
+        create function check_new_correction() returns trigger language plpgsql
+          set search_path from current set enable_seqscan = off set jit = off
+        as $$
+        declare
+          present line%rowtype;
+          broken text;
+        begin
+          select * into strict present from line where id = new.line_id;
+          broken := case
+            when (new.charge_id, new.account_id, new.withdrew)
+                <> (present.charge_id, present.account_id, present.status = 'withdrawn')
+                or present.status = 'credited'
+              then 'correction_matches_line'
+            when (select role from app_user where id = new.corrected_by) <> 'staff'
+              then 'corrected_by_staff' end;
+          if broken is not null then raise sqlstate '23R01' using constraint = broken; end if;
+          return null;
+        end $$;
+        create constraint trigger check_new_correction after insert on correction
+          deferrable initially deferred for each row execute function check_new_correction()
+        """,
+    ),
   ]
 }

@@ -439,6 +439,92 @@ test "neither a refusal nor the deadline that it was judged by can be changed or
   })
 }
 
+// ## Corrections
+
+// As it stands, this voids Cy's dry ice, which is charge 1 and line 1 of invoice 1.
+data NewCorrection {
+  charge_id: Int = 1,
+  line_id: Int = 1,
+  account_id: Int = 3,
+  invoice_id: Int? = 1,
+  credit: Money = 3.00,
+  void: Bool = true,
+  duty_paid: Money? = none,
+  weight_grams: Int? = none,
+  withdrew: Bool = true,
+  corrected_by: Int = 1,
+}
+
+fn NewCorrection.insert(self) -> Sql {
+  """
+    insert into correction (
+      charge_id, line_id, account_id, invoice_id, credit, void, duty_paid, weight_grams, withdrew,
+      corrected_by, corrected_at, reason)
+    values (
+      {@charge_id}, {@line_id}, {@account_id}, {@invoice_id}, {@credit}, {@void}, {@duty_paid},
+      {@weight_grams}, {@withdrew}, {@corrected_by}, now(), 'Wrong')
+    """
+}
+
+fn NewCorrection.withdraw(self) -> Sql {
+  "with x as (update line set status = 'withdrawn' where id = {@line_id}) {@insert()}"
+}
+
+test "a line is only withdrawn by staff's correction of it, which credits just what was invoiced" {
+  with_server(() => {
+    (ann, _, cy, _) = open_accounts()
+    _ = (charge(ship(ann, named: cy), scene.dry_ice), issue(cy))
+    _ = charge(ship(ann, named: cy), scene.dry_ice)
+
+    invoiced = NewCorrection {}
+    pending = NewCorrection { charge_id: 2, line_id: 2, invoice_id: none, credit: 0 }
+    expect_each_breaks([
+      ("credited_in_full_if_withdrawn", "update line set status = 'withdrawn' where id = 1"),
+      ("credited_in_full_if_withdrawn", NewCorrection { credit: 2.99 }.withdraw()),
+      ("credited_in_full_if_withdrawn", NewCorrection { invoice_id: none }.withdraw()),
+      ("credited_in_full_if_withdrawn", NewCorrection { ..pending, credit: 3.00 }.withdraw()),
+      ("credited_in_full_if_withdrawn", NewCorrection { ..pending, invoice_id: 1 }.withdraw()),
+      ("credits_only_what_it_withdrew", NewCorrection { withdrew: false }.insert()),
+      ("correction_matches_line", invoiced.insert()),
+      ("correction_matches_line", NewCorrection { account_id: ann.id }.withdraw()),
+      ("correction_matches_line", NewCorrection { charge_id: 2 }.withdraw()),
+      ("corrected_by_staff", NewCorrection { corrected_by: 2 }.withdraw()),
+      ("one_figure_or_void", NewCorrection { void: false }.withdraw()),
+      ("one_figure_or_void", NewCorrection { weight_grams: 1 }.withdraw()),
+      ("charge_has_payer_unless_void", NewCorrection { ..pending, withdrew: false }.insert()),
+    ])
+
+    scene.execute(invoiced.withdraw())
+    scene.execute(pending.withdraw())
+  })
+}
+
+test "a line is never credited twice, or brought back, and a correction is kept as it is" {
+  with_server(() => {
+    (ann, _, cy, _) = open_accounts()
+    ids = List.filled_by(2, _ => charge(ship(ann, named: cy), scene.dry_ice))
+    _ = (issue(cy), scene.void(ids[0]), refuse(cy, ids[1]))
+
+    expect_each_breaks([
+      ("withdrawn_once", NewCorrection {}.insert()),
+      ("credited_in_full_if_upheld", NewCorrection { charge_id: 2, line_id: 2 }.withdraw()),
+      ("correction_matches_line", NewCorrection { charge_id: 2, line_id: 2 }.insert()),
+      ("credited_in_full_if_upheld", "update line set status = 'credited' where id = 1"),
+      ("line_only_moves_on", "update line set status = 'withdrawn' where id = 1"),
+      (
+        "credited_in_full_if_upheld",
+        "insert into refusal values (default, 1, 1, 3, 1, 'No', 'upheld', 3.00, now(), 4)",
+      ),
+      ("line_only_moves_on", "update line set status = 'invoiced' where id = 1"),
+      ("correction_is_final", "update correction set credit = 0"),
+      (
+        "correction_is_kept",
+        "with x as (delete from correction returning *) insert into correction table x",
+      ),
+    ])
+  })
+}
+
 // ## A database from before these rules
 
 const first_release_steps = 17

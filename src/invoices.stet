@@ -34,8 +34,11 @@ fn with_credits(viewer: Viewer) -> sql.Rows<Invoice> {
   """
     select invoice.*, credited, total - credited as balance
     from {viewer.invoices()}, lateral (
-      select coalesce(sum(credit), 0) as credited from {viewer.refusals()}
-      where refusal.invoice_id = invoice.id) credits
+      select coalesce(sum(credit), 0) as credited from (
+        select credit from {viewer.refusals()} where refusal.invoice_id = invoice.id
+        union all
+        select credit from {viewer.corrections()} where correction.invoice_id = invoice.id) given
+      ) credits
     """
 }
 

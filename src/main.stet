@@ -11,6 +11,7 @@ import server/http
 import ./access { Role }
 import ./database
 import ./worklist
+import ./corrections
 import ./refusals
 import ./invoices
 import ./charges
@@ -29,6 +30,7 @@ fn add_routes(edit router: http.Router<Text>) {
   charges.add_routes(edit router)
   invoices.add_routes(edit router)
   refusals.add_routes(edit router)
+  corrections.add_routes(edit router)
   worklist.add_routes(edit router)
   router.health("/healthz", () => true)
 }

@@ -9,7 +9,7 @@ import server/verbs { Verbs }
 import ./access { AccountId, ChargeId, Holder, RefusalId, Viewer }
 import ./billing { Verdict }
 import ./charges { Line }
-import ./inputs { OfAccount, Paging }
+import ./inputs { OfAccount, Paging, Reason }
 import ./ledger
 import ./pricing { Money }
 
@@ -31,7 +31,6 @@ pub data Refusal is Json, Row {
   refused_by: Int,
 }
 
-type Reason = Text where 1 <= it.char_count() <= 2000
 data NewRefusal is Json { reason: Reason }
 
 // The verdict, the credit and the next payer's line are saved together or not at all.
@@ -54,6 +53,10 @@ fn refuse_line(holder: Holder, edit tx: Tx, id: Int, new: NewRefusal) -> Created
 
   line = error.found(tx.find<Line>(holder.lines(), id))
   invoice_id = error.found(line.invoice_id)  // A holder isn't shown a line until it's invoiced.
+  if line.status == :withdrawn {
+    fail error.conflict("that line has been withdrawn, and credited", code: "withdrawn")
+  }
+
   refuse_by = row.required(
     tx.one<Moment>("select refuse_by from {holder.invoices()} where id = {invoice_id}")
   )

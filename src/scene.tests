@@ -148,6 +148,10 @@ pub fn refuse(customer: Customer, charge_id: Int) -> Reply {
   panic("the charge was never billed to that customer")
 }
 
+pub fn void(charge_id: Int) -> Reply {
+  staff().post("/charges/{charge_id}/void", `{"reason":"Never happened"}`)
+}
+
 // Returns what the customer owes on all of its invoices.
 pub fn balance(customer: Customer) -> Money {
   listed = customer.holder.get("/invoices")
