@@ -2,16 +2,17 @@
 import error
 import json { Json }
 import sql { Row }
-import server/db { Tx }
+import server/db { Page, Tx }
 import server/http { Created }
 import server/verbs { Verbs }
-import ./access { AccountId, ChargeId, CorrectionId, Staff }
+import ./access { AccountId, ChargeId, CorrectionId, Staff, Viewer }
 import ./charges { Charge, Line, Trail }
-import ./inputs { Reason }
+import ./inputs { OfAccount, Paging, Reason }
 import ./pricing { Money }
 
 pub fn add_routes(edit router: http.Router<Text>) {
   router.change("POST /charges/:id/void", void_charge)
+  router.query("GET /corrections", list_corrections)
 }
 
 // `line_id` and `account_id` are those of the line that was present.
@@ -54,4 +55,15 @@ fn present_line(staff: Staff, edit tx: Tx, id: ChargeId) -> Line {
     select * from {access.lines(staff)} where charge_id = {id} and status in ('pending', 'invoiced')
     """)
     else fail error.conflict("that charge is void", code: "void")
+}
+
+fn list_corrections(
+  viewer: Viewer,
+  edit tx: Tx,
+  filter: OfAccount,
+  paging: Paging,
+) -> Page<Correction> {
+  var rows = viewer.corrections()
+  if filter.account_id is some(id) { rows = rows.where("account_id = {id}") }
+  tx.page<Correction>(rows, "id", paging.page())
 }

@@ -90,3 +90,27 @@ test "only staff can void a charge, and only with a reason" {
     }
   })
 }
+
+// ## The list
+
+test "staff list every correction, and a holder those that withdrew a line of its invoices" {
+  with_server(() => {
+    (acme, cobalt) = acme_and_cobalt()
+    ids = List.filled_by(2, _ => charge(parcel(acme, named: cobalt)))
+    _ = (issue(cobalt), refuse(cobalt, ids[0]), issue(acme))
+    pending = charge(parcel(acme, named: cobalt))
+    trails = [void(ids[0]), void(ids[1]), void(pending)]
+
+    expect scene.corrections(staff()) == [1, 2, 3]
+    expect scene.corrections(acme.holder) == [1] and scene.corrections(cobalt.holder) == [2]
+    expect acme.holder.get("/corrections").json_at("items") == trails[0].json_at("corrections")
+
+    expect scene.corrections(staff(), "account_id={cobalt.id}") == [2, 3]
+    expect scene.corrections(cobalt.holder, "account_id={cobalt.id}") == [2]
+    expect scene.corrections(acme.holder, "account_id={cobalt.id}").is_empty()
+
+    expect scene.corrections(staff(), "limit=2") == [1, 2]
+    next = staff().get("/corrections?limit=2").text_at("next")
+    expect scene.corrections(staff(), "after={next}") == [3]
+  })
+}

@@ -195,6 +195,9 @@ fn set_up_customer(name: Str) -> access_test.Customer {
     _ = (charge(ship(sender, named: customer)), issue(customer), refuse(customer, id))
   }
 
+  voided = charge(ship(sender, named: customer))
+  _ = (issue(customer), scene.void(voided))
+
   access_test.Customer {
     people: [customer.holder],
     staff: [staff()],

@@ -169,6 +169,12 @@ pub fn seeking_payer(query: Str = "") -> List<Int> {
   List.filled_by(listed.int_at("items.size"), at => listed.int_at("items.{at}.id"))
 }
 
+// Returns the ids of the corrections that the client is shown.
+pub fn corrections(client: TestClient, query: Str = "") -> List<Int> {
+  listed = client.get("/corrections?{query}")
+  List.filled_by(listed.int_at("items.size"), at => listed.int_at("items.{at}.id"))
+}
+
 // Time passes quickest while the server is off.
 pub fn skip(time: Duration) {
   kill()
