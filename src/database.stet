@@ -496,5 +496,159 @@ pub Migrations is db.Schema {
           deferrable initially deferred for each row execute function check_new_correction()
         """,
     ),
+
+    // ## Lines at a corrected figure
+    // An older line has no `priced_grams`, and was priced by its waybill's weight.
+    db.step(
+      "reprice_lines",
+      """
+        alter table line
+          add column priced_grams integer,
+          add column replaces bigint references line,
+          add unique (charge_id, id),
+          drop constraint never_returns;
+        create unique index never_returns on line (charge_id, account_id) where status <> 'withdrawn'
+        """,
+    ),
+    db_rules.on_update(
+      "line_keeps_its_terms_as_priced",
+      "line",
+      """
+        (new.id, new.contract_id, new.authorization_id, new.is_rebill, new.priced_grams, new.replaces)
+          is not distinct from
+            (old.id, old.contract_id, old.authorization_id, old.is_rebill, old.priced_grams, old.replaces)
+        """,
+    ),
+    db_rules.drop("line_keeps_its_terms"),
+
+    // These find the latest figure in an array, since `limit 1` could have Postgres walk the whole
+    // table in order of id.
+    db_rules.always(
+      "duty_passes_through_as_corrected",
+      "charge",
+      """
+        kind <> 'duty' or not exists (
+          select 1 from line
+          where charge_id = charge.id and status in ('pending', 'invoiced') and amount <> coalesce(
+            (select (array_agg(duty_paid order by id desc))[1] from correction where charge_id = charge.id),
+            charge.duty_paid))
+        """,
+    ),
+    db_rules.drop("duty_passes_through"),
+    db.step(
+      "check_new_line_as_corrected",
+      """
+        create or replace function check_new_line() returns trigger language plpgsql
+          set search_path from current set enable_seqscan = off set jit = off
+        as $$
+        declare
+          item charge;
+          waybill shipment;
+          terms contract;
+          duty numeric;
+          grams integer;
+          named_id bigint;
+          payer_id bigint;
+          released bigint[];
+          unreleased_id bigint;
+          last_invoiced bigint;
+          own_authorization bigint;
+          receiver_authorized boolean;
+          broken text;
+        begin
+          select * into strict item from charge where id = new.charge_id;
+          select * into strict waybill from shipment where id = item.shipment_id;
+          select * into strict terms from contract
+            where account_id = new.account_id and (starts_at is null or starts_at <= waybill.shipped_at)
+            order by starts_at desc nulls last, id desc limit 1;
+          select min(id) filter (where account_id = new.account_id),
+              bool_or(account_id = waybill.receiver_id)
+            into own_authorization, receiver_authorized from standing_authorization
+            where account_id in (new.account_id, waybill.receiver_id) and kind = item.kind
+              and (sender_id is null or sender_id = waybill.sender_id)
+              and granted_at <= waybill.shipped_at
+              and (revoked_at is null or waybill.shipped_at < revoked_at);
+          released := array(
+            select account_id from line
+            where charge_id = new.charge_id and status = 'credited' and id < new.id);
+          select min(account_id) filter (where account_id <> all(released)),
+              max(id) filter (where account_id = new.account_id and invoice_id is not null)
+            into unreleased_id, last_invoiced from line where charge_id = new.charge_id and id < new.id;
+          select coalesce((array_agg(duty_paid order by id desc))[1], item.duty_paid),
+              coalesce((array_agg(weight_grams order by id desc))[1], waybill.weight_grams)
+            into duty, grams from correction where charge_id = new.charge_id;
+
+          named_id := case item.kind
+            when 'transport' then waybill.transport_payer_id
+            when 'duty' then waybill.duty_payer_id
+            when 'handling' then waybill.handling_payer_id end;
+          payer_id := case
+            when unreleased_id is not null then unreleased_id
+            when named_id <> all(released) then named_id
+            when waybill.receiver_id <> all(released) and (item.kind = 'duty' or receiver_authorized)
+              then waybill.receiver_id
+            else waybill.sender_id end;
+
+          broken := case
+            when new.role <> case new.account_id
+                when waybill.sender_id then 'sender'
+                when waybill.receiver_id then 'receiver'
+                else 'third_party' end
+              then 'role_matches_waybill'
+            when (new.account_id, new.is_rebill) <> (payer_id, cardinality(released) > 0)
+              then 'payer_is_next_in_turn'
+            when new.authorization_id is distinct from own_authorization
+              then 'authorized_as_shipped'
+            when (new.contract_id, new.amount) is distinct from (terms.id,
+              case coalesce(item.service, item.kind)
+                when 'transport'
+                  then terms.transport_base + terms.transport_per_kg * ceil(grams / 1000.0)
+                when 'duty' then duty
+                when 'dangerous_goods' then terms.dangerous_goods
+                when 'dry_ice' then terms.dry_ice
+                when 'oversize' then terms.oversize
+                when 'saturday_delivery' then terms.saturday_delivery end)
+              then 'priced_by_contract_in_force'
+            when coalesce(new.priced_grams, waybill.weight_grams) <> grams then 'shows_its_weight'
+            when new.replaces is distinct from last_invoiced then 'replaces_last_invoiced' end;
+          if broken is not null then raise sqlstate '23R01' using constraint = broken; end if;
+          return null;
+        end $$
+        """,
+    ),
+
+    // If the correction adds a line, `check_new_line` prices that. If not, the old one has to be
+    // right.
+    db.step(
+      "check_new_figure",
+      """
+        create function check_new_figure() returns trigger language plpgsql
+          set search_path from current set enable_seqscan = off set jit = off
+        as $$
+        declare
+          item charge;
+          terms contract;
+          broken text;
+        begin
+          select * into strict item from charge where id = new.charge_id;
+          select * into strict terms from contract
+            where account_id = new.account_id and (starts_at is null
+              or starts_at <= (select shipped_at from shipment where id = item.shipment_id))
+            order by starts_at desc nulls last, id desc limit 1;
+          broken := case
+            when item.kind <> case when new.duty_paid is null then 'transport' else 'duty' end
+              then 'figure_suits_charge'
+            when not new.withdrew and (select amount from line where id = new.line_id) <> coalesce(
+                new.duty_paid,
+                terms.transport_base + terms.transport_per_kg * ceil(new.weight_grams / 1000.0))
+              then 'kept_line_has_same_price' end;
+          if broken is not null then raise sqlstate '23R01' using constraint = broken; end if;
+          return null;
+        end $$;
+        create constraint trigger check_new_figure after insert on correction
+          deferrable initially deferred for each row when (not new.void)
+          execute function check_new_figure()
+        """,
+    ),
   ]
 }

@@ -42,7 +42,7 @@ test "the database refuses a write that breaks a rule" {
       ("never_returns", add_line(cy.id, "credited", 1)),
       ("sender_is_never_released", "update line set status = 'credited' where id = 2"),
       ("charge_has_payer", "insert into charge (shipment_id, kind) values (1, 'transport')"),
-      ("duty_passes_through", "update charge set duty_paid = 17.44 where id = 1"),
+      ("charge_is_final", "update charge set duty_paid = 17.44 where id = 1"),
       ("own_contract", "update line set contract_id = 3 where id = 2"),
       ("own_invoice", "update line set invoice_id = 1 where id = 2"),
       ("line_only_moves_on", "update line set role = 'receiver' where id = 2"),
@@ -71,6 +71,8 @@ data NewLine {
   amount: Money,
   authorization_id: Int? = none,
   is_rebill: Bool = false,
+  priced_grams: Int? = none,
+  replaces: Int? = none,
 }
 
 fn dry_ice_line(payer: Customer, role: Str, is_rebill: Bool = false) -> NewLine {
@@ -522,6 +524,89 @@ test "a line is never credited twice, or brought back, and a correction is kept 
         "with x as (delete from correction returning *) insert into correction table x",
       ),
     ])
+  })
+}
+
+// Saves the correction, and adds this line in place of the one that it withdraws.
+fn NewLine.reprice(self, correction: NewCorrection) -> Sql {
+  """
+    with old as (update line set status = 'withdrawn' where id = {correction.line_id} returning *),
+    corrected as ({correction.insert()})
+    insert into line (
+      charge_id, account_id, role, contract_id, amount, is_rebill, status, priced_grams, replaces)
+    select charge_id, {@account_id}, {@role}, {@contract_id}, {@amount}, {@is_rebill}, 'pending',
+      {@priced_grams}, {@replaces}
+    from old
+    """
+}
+
+test "a corrected line is the same payer's, at the new weight, and names the line it replaces" {
+  with_server(() => {
+    (ann, _, cy, _) = open_accounts()
+    _ = (charge(ship(ann, named: cy)), issue(cy))  // 1,500 g costs Cy 32.00.
+
+    heavier = NewCorrection { credit: 32.00, void: false, weight_grams: 2001 }
+    line = NewLine {
+      ..dry_ice_line(cy, "third_party"),
+      amount: 33.00,
+      priced_grams: 2001,
+      replaces: 1,
+    }
+
+    to_sender = NewLine {
+      ..line,
+      account_id: ann.id,
+      role: "sender",
+      contract_id: 1,
+      amount: 13.00,
+    }
+
+    unbilled = NewCorrection { ..heavier, withdrew: false, credit: 0, invoice_id: none }
+    expect_each_breaks([
+      ("charge_has_payer", heavier.withdraw()),
+      ("kept_line_has_same_price", unbilled.insert()),
+      ("payer_is_next_in_turn", to_sender.reprice(heavier)),
+      ("payer_is_next_in_turn", NewLine { ..line, is_rebill: true }.reprice(heavier)),
+      ("priced_by_contract_in_force", NewLine { ..line, amount: 32.00 }.reprice(heavier)),
+      ("shows_its_weight", NewLine { ..line, priced_grams: none }.reprice(heavier)),
+      ("shows_its_weight", NewLine { ..line, priced_grams: 2002 }.reprice(heavier)),
+      ("replaces_last_invoiced", NewLine { ..line, replaces: none }.reprice(heavier)),
+      (
+        "figure_suits_charge",
+        NewCorrection { ..unbilled, weight_grams: none, duty_paid: 32.00 }.insert(),
+      ),
+      (
+        "line_keeps_its_terms",
+        """
+          with x as (update line set status = 'withdrawn', priced_grams = 1)
+          {NewCorrection { credit: 32.00 }.insert()}
+          """,
+      ),
+    ])
+
+    scene.execute(NewCorrection { ..unbilled, weight_grams: 2000 }.insert())
+    scene.execute(line.reprice(heavier))
+  })
+}
+
+test "a corrected duty line is for exactly the new figure" {
+  with_server(() => {
+    (ann, _, cy, _) = open_accounts()
+    _ = charge(ship(ann, named: cy), scene.duty)
+
+    refund = NewCorrection { invoice_id: none, credit: 0, void: false, duty_paid: 5.00 }
+    line = NewLine { ..dry_ice_line(cy, "third_party"), amount: 5.00 }
+    expect_each_breaks([
+      ("kept_line_has_same_price", NewCorrection { ..refund, withdrew: false }.insert()),
+      ("duty_passes_through", NewLine { ..line, amount: 17.43 }.reprice(refund)),
+      ("replaces_last_invoiced", NewLine { ..line, replaces: 1 }.reprice(refund)),
+      (
+        "figure_suits_charge",
+        NewCorrection { ..refund, withdrew: false, duty_paid: none, weight_grams: 1500 }.insert(),
+      ),
+    ])
+
+    scene.execute(line.reprice(refund))
   })
 }
 
