@@ -265,3 +265,4 @@ pub fn Books.authorizations(self) -> sql.Rows<Authorizations> { Authorizations.r
 pub fn Books.shipments(self) -> sql.Rows<Shipments> { Shipments.rows().read_only() }
 pub fn Books.charges(self) -> sql.Rows<Charges> { Charges.rows().read_only() }
 pub fn Books.lines(self) -> sql.Writable<Lines, sql.Everyone> { Lines.rows() }
+pub fn Books.corrections(self) -> sql.Rows<Corrections> { Corrections.rows().read_only() }

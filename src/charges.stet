@@ -5,13 +5,14 @@ import json { Json }
 import sql { Row }
 import server/db { Page, Tx }
 import server/http { Created }
+import server/row_ids
 import server/verbs { Verbs }
-import ./access { AccountId, ChargeId, ShipmentId, Staff }
+import ./access { AccountId, ChargeId, Corrections, ShipmentId, Staff }
 import ./billing { PayerRole }
 import ./corrections { Correction }
 import ./inputs { Paging, Reference }
 import ./ledger
-import ./pricing { DutyPaid, Item, Kind, Money, Service }
+import ./pricing { DutyPaid, Grams, Item, Kind, Money, Service }
 import ./refusals { Refusal }
 import ./shipments { Shipment }
 
@@ -30,12 +31,35 @@ pub data Charge is Json, Row {
   service: Service?,
 }
 
-pub fn Charge.item(self) -> Item {
+// What staff can correct. Duty has just the first, transport just the second, and handling neither.
+pub data Figure is Json, Row { duty_paid: DutyPaid? = none, weight_grams: Grams? = none }
+
+pub fn Charge.item(self, figure: Figure) -> Item {
   match @kind {
     :transport => :transport
-    :duty => :duty(@duty_paid else panic("a constraint gives duty an amount"))
+    :duty => :duty(figure.duty_paid else panic("constraints give duty an amount"))
     :handling => :handling(@service else panic("a constraint gives handling a service"))
   }
+}
+
+// The charge's row and its waybill never change, so they have the figure before any correction.
+fn Charge.first_figure(self, shipment: Shipment) -> Figure {
+  if @kind == :transport { return Figure { weight_grams: shipment.weight_grams } }
+  Figure { duty_paid: @duty_paid }
+}
+
+pub fn latest_figure(
+  edit tx: Tx,
+  corrections: sql.Rows<Corrections>,
+  charge: Charge,
+  shipment: Shipment,
+) -> Figure {
+  // Asking Postgres for just the last would let it walk the whole table in that order.
+  corrected = tx.all<Figure>("""
+    select duty_paid, weight_grams from {corrections}
+    where charge_id = {charge.id} and not void order by id
+    """)
+  corrected.last() else charge.first_figure(shipment)
 }
 
 // A pending line waits for its account's next invoice. A credited one's refusal was upheld. Staff
@@ -44,8 +68,8 @@ pub type LineStatus = pending | invoiced | credited | withdrawn
 pub LineStatus is Json
 pub LineStatus is Row
 
-// A charge has a line for each account that it has been billed to.
-pub data Line is Json, Row {
+// A charge gets a line each time that it's billed to an account, or at a new price.
+pub data Line is Row {
   id: Int,
   charge_id: ChargeId,
   account_id: AccountId,
@@ -55,12 +79,18 @@ pub data Line is Json, Row {
   amount: Money,
   status: LineStatus,
   invoice_id: Int?,
+  replaces: Int?,  // The account's latest earlier line for this charge that was invoiced.
+  is_rebill: Bool = false,
 }
 
-// A charge and all that has happened to it, oldest first. Unless it's void, the last line is its
-// present payer's.
+pub Line is Json { skip is_rebill }
+pub Line is row_ids.Searchable
+
+// A charge at its latest figure, and all that has happened to it, oldest first. Unless it's void,
+// the last line is its present payer's.
 pub data Trail is Json {
   charge: format.Flat<Charge>,
+  weight_grams: Grams?,
   void: Bool,
   shipment: Shipment,
   lines: List<Line>,
@@ -84,14 +114,21 @@ pub fn trails(staff: Staff, edit tx: Tx, charges: [Charge]) -> List<Trail> {
   parcels =
     tx.all<Shipment>("select * from {access.shipments(staff)} where id = any({shipment_ids})")
 
-  charges.map(charge => Trail {
-    charge: format.Flat(charge),
-    void: corrections.any(correction => correction.charge_id == charge.id and correction.void),
-    shipment: parcels.first_where(parcel => parcel.id == charge.shipment_id)
-      else panic("a foreign key gives each charge a shipment"),
-    lines: lines.filter(line => line.charge_id == charge.id),
-    refusals: refusals.filter(refusal => refusal.charge_id == charge.id),
-    corrections: corrections.filter(correction => correction.charge_id == charge.id),
+  charges.map(charge => {
+    shipment = parcels.first_where(parcel => parcel.id == charge.shipment_id)
+      else panic("a foreign key gives each charge a shipment")
+    own = corrections.filter(correction => correction.charge_id == charge.id)
+    figure = own.last_where(correction => not correction.void)?.figure.value
+      else charge.first_figure(shipment)
+    Trail {
+      charge: format.Flat(Charge { ..charge, duty_paid: figure.duty_paid }),
+      weight_grams: figure.weight_grams,
+      void: own.any(correction => correction.void),
+      shipment,
+      lines: lines.filter(line => line.charge_id == charge.id),
+      refusals: refusals.filter(refusal => refusal.charge_id == charge.id),
+      corrections: own,
+    }
   })
 }
 

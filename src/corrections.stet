@@ -1,16 +1,21 @@
 // Staff put a charge right, or cancel it. Every correction is kept, and so is every line.
 import error
+import format
 import json { Json }
 import sql { Row }
 import server/db { Page, Tx }
 import server/http { Created }
+import server/row
 import server/verbs { Verbs }
 import ./access { AccountId, ChargeId, CorrectionId, Staff, Viewer }
-import ./charges { Charge, Line, Trail }
+import ./charges { Charge, Figure, Line, Trail }
 import ./inputs { OfAccount, Paging, Reason }
-import ./pricing { Money }
+import ./ledger
+import ./pricing { DutyPaid, Grams, Kind, Money }
+import ./shipments { Shipment }
 
 pub fn add_routes(edit router: http.Router<Text>) {
+  router.change("POST /charges/:id/corrections", correct_charge)
   router.change("POST /charges/:id/void", void_charge)
   router.query("GET /corrections", list_corrections)
 }
@@ -21,6 +26,7 @@ pub data Correction is Json, Row {
   charge_id: ChargeId,
   reason: Text,
   void: Bool,
+  figure: format.Flat<Figure>,
   corrected_at: Moment,
   corrected_by: Int,
   line_id: Int,
@@ -29,24 +35,56 @@ pub data Correction is Json, Row {
   invoice_id: Int?,  // Only if this withdrew an invoiced line.
 }
 
+data NewCorrection is Json { reason: Reason, duty_paid: DutyPaid?, weight_grams: Grams? }
+
+table takes(kind: Kind, duty_paid: DutyPaid?, weight_grams: Grams?) -> Bool {
+  :duty      | some(_) | none    => true
+  :transport | none    | some(_) => true
+  _          | _       | _       => false
+}
+
+fn correct_charge(staff: Staff, edit tx: Tx, id: ChargeId, new: NewCorrection) -> Created<Trail> {
+  charge = error.found(tx.find<Charge>(access.charges(staff), id))
+  error.check(
+    takes(charge.kind, new.duty_paid, new.weight_grams),
+    "duty takes just duty_paid, transport takes just weight_grams, and handling can only be voided",
+  )
+
+  line = present_line(staff, edit tx, id)
+  shipment = row.required(tx.find<Shipment>(access.shipments(staff), charge.shipment_id))
+  figure = Figure { duty_paid: new.duty_paid, weight_grams: new.weight_grams }
+  earlier = access.corrections(staff).read_only()
+  if figure == charges.latest_figure(edit tx, earlier, charge, shipment) {
+    fail error.conflict("the charge already has that figure", code: "unchanged")
+  }
+
+  withdrew = ledger.reprice(edit tx, line, charge, shipment, figure)
+  record(staff, edit tx, line, new.reason, figure, withdrew)
+  Created(charges.trails(staff, edit tx, [charge])[0])
+}
+
 data NewVoid is Json { reason: Reason }
 
 fn void_charge(staff: Staff, edit tx: Tx, id: ChargeId, new: NewVoid) -> Created<Trail> {
   charge = error.found(tx.find<Charge>(access.charges(staff), id))
   line = present_line(staff, edit tx, id)
-  credit: Money = if line.invoice_id is none { 0 } else { line.amount }
+  ledger.withdraw(edit tx, line)
+  record(staff, edit tx, line, new.reason, figure: none, withdrew: true)
+  Created(charges.trails(staff, edit tx, [charge])[0])
+}
 
-  tx.must_change("update {access.lines(staff)} set status = 'withdrawn' where id = {line.id}")
+// Saves the correction, and with it any credit. One with no figure is a void.
+fn record(staff: Staff, edit tx: Tx, line: Line, reason: Str, figure: Figure?, withdrew: Bool) {
+  invoice_id = if withdrew { line.invoice_id } else { none }
+  credit: Money = if invoice_id is none { 0 } else { line.amount }
   tx.execute("""
     insert into {access.corrections(staff)} (
-      charge_id, reason, void, corrected_at, corrected_by,
+      charge_id, reason, void, duty_paid, weight_grams, corrected_at, corrected_by,
       line_id, account_id, withdrew, credit, invoice_id)
     values (
-      {id}, {new.reason}, true, {Clock.now()}, {staff.user_id},
-      {line.id}, {line.account_id}, true, {credit}, {line.invoice_id})
+      {line.charge_id}, {reason}, {figure is none}, {figure?.duty_paid}, {figure?.weight_grams},
+      {Clock.now()}, {staff.user_id}, {line.id}, {line.account_id}, {withdrew}, {credit}, {invoice_id})
     """)
-
-  Created(charges.trails(staff, edit tx, [charge])[0])
 }
 
 // A rule of the database's gives a charge a live line exactly when it isn't void.

@@ -1,7 +1,8 @@
 import keys { KeyChecks }
 import server/scenarios { Reply, day }
 import ./scene {
-  Customer, acme_and_cobalt, charge, history, issue, refuse, ship, skip, staff, void, with_server,
+  Customer, acme_and_cobalt, charge, correct_duty, history, issue, refuse, reweigh, ship, skip,
+  staff, void, with_server,
 }
 
 with scenarios
@@ -18,6 +19,163 @@ fn sums(customer: Customer, invoice_id: Int) -> List<Text> {
 fn conflict(reply: Reply) -> Text {
   expect reply.status() == 409
   reply.text_at("code")
+}
+
+fn lines_of(customer: Customer, invoice_id: Int) -> Reply {
+  customer.holder.get("/invoices/{invoice_id}/lines")
+}
+
+fn refuse_line(customer: Customer, line_id: Int) -> Reply {
+  customer.holder.post("/lines/{line_id}/refusal", `{"reason":"Not ours"}`)
+}
+
+// ## Correcting
+
+test "mistyped duty is credited once, and billed at its latest figure" {
+  with_server(() => {
+    (acme, cobalt) = acme_and_cobalt()
+    shipped = parcel(acme, named: cobalt)
+    (_, id) = (charge(shipped), charge(shipped, scene.duty.replace("17.43", "1743.00")))
+    _ = (issue(cobalt), correct_duty(id, 20.00))
+
+    trail = correct_duty(id, 17.43)
+    expect trail.status() == 201 and trail.body == staff().get("/charges/{id}").body
+    expect trail.json_at("duty_paid") == "17.43" and trail.json_at("void") == "false"
+    expect sums(cobalt, 1) == ["1761.00", "1743.00", "18.00"]
+    expect history(id) == [
+      "{cobalt.id} third_party 1743.00 withdrawn",
+      "{cobalt.id} third_party 20.00 withdrawn",
+      "{cobalt.id} third_party 17.43 pending",
+    ]
+
+    next = lines_of(cobalt, issue(cobalt).int_at("id"))
+    expect next.int_at("items.size") == 1 and next.json_at("items.0.amount") == "17.43"
+    expect next.int_at("items.0.replaces") == trail.int_at("lines.0.id")
+
+    listed = staff().get("/corrections")
+    expect listed.json_at("items") == trail.json_at("corrections")
+    expect [0, 1].map(at => listed.json_at("items.{at}.credit")) == ["1743.00", "0.00"]
+    expect [0, 1].map(at => listed.json_at("items.{at}.duty_paid")) == ["20.00", "17.43"]
+    expect scene.corrections(staff()) == [1, 2] and scene.corrections(cobalt.holder) == [1]
+  })
+}
+
+test "a line that's corrected while it's pending is never seen by its holder" {
+  with_server(() => {
+    (acme, cobalt) = acme_and_cobalt()
+    shipped = parcel(acme, named: cobalt)
+    trail = reweigh(charge(shipped), 4200)
+    expect trail.int_at("weight_grams") == 4200 and trail.int_at("shipment.weight_grams") == 2500
+
+    lines = lines_of(cobalt, issue(cobalt).int_at("id"))
+    expect lines.int_at("items.size") == 1 and lines.json_at("items.0.amount") == "22.00"
+    expect lines.int_at("items.0.description.weight_grams") == 4200
+    expect not lines.contains("replaces")
+    expect scene.corrections(cobalt.holder).is_empty()
+    expect refuse_line(cobalt, 1).status() == 404
+    expect staff().get("/shipments").int_at("items.0.weight_grams") == 2500
+
+    // The new weight is the transport charge's alone.
+    _ = charge(shipped, scene.duty)
+    duty = lines_of(cobalt, issue(cobalt).int_at("id"))
+    expect duty.int_at("items.0.description.weight_grams") == 2500
+  })
+}
+
+test "a rebilled charge is corrected at its payer's old rates, and the refuser sees nothing" {
+  with_server(() => {
+    (acme, cobalt) = acme_and_cobalt()
+    id = charge(parcel(acme, named: cobalt))
+    _ = (issue(cobalt), refuse(cobalt, id), issue(acme), scene.change_rates(acme, 50))
+    before = (cobalt.holder.get("/invoices/1").body, lines_of(cobalt, 1).body)
+
+    _ = reweigh(id, 900)
+    expect sums(acme, 2) == ["26.00", "26.00", "0.00"]
+    expect history(id)[1..]
+      == ["{acme.id} sender 26.00 withdrawn", "{acme.id} sender 22.00 pending"]
+    expect scene.seeking_payer("rebilled=true") == [id]
+    expect (cobalt.holder.get("/invoices/1").body, lines_of(cobalt, 1).body) == before
+    expect lines_of(cobalt, 1).int_at("items.0.description.weight_grams") == 2500
+    expect scene.corrections(cobalt.holder).is_empty()
+  })
+}
+
+test "a weight that costs the payer the same leaves its line, and counts for the next payer" {
+  with_server(() => {
+    (acme, delta) = (acme_and_cobalt().0, scene.open_account("Delta", 25, per_kg: 0))
+    id = charge(parcel(acme, named: delta))
+    _ = issue(delta)
+
+    trail = reweigh(id, 4200)
+    expect trail.json_at("corrections.0.credit") == "0.00"
+    expect not trail.json_at("corrections.0").contains("invoice_id")
+    expect history(id) == ["{delta.id} third_party 25.00 invoiced"]
+    expect lines_of(delta, 1).int_at("items.0.description.weight_grams") == 2500
+    expect conflict(issue(delta)) == "nothing_to_invoice"
+    expect scene.corrections(delta.holder).is_empty()
+    expect conflict(reweigh(id, 4200)) == "unchanged"
+
+    expect refuse(delta, id).json_at("credit") == "25.00"
+    expect history(id)[1..] == ["{acme.id} sender 30.00 pending"]
+    rebilled = lines_of(acme, issue(acme).int_at("id"))
+    expect rebilled.int_at("items.0.description.weight_grams") == 4200
+  })
+}
+
+test "a corrected line can be refused by its own deadline, though the old one was missed" {
+  with_server(() => {
+    (acme, cobalt) = acme_and_cobalt()
+    id = charge(parcel(acme, named: cobalt))
+    _ = issue(cobalt)
+    skip(day * 31)
+    expect refuse(cobalt, id).text_at("verdict") == "too_late"
+
+    _ = reweigh(id, 4200)
+    expect sums(cobalt, 1) == ["18.00", "18.00", "0.00"]
+    expect scene.seeking_payer("rebilled=false") == [id]
+    expect scene.seeking_payer("rebilled=true").is_empty()
+    expect conflict(refuse_line(cobalt, 1)) == "withdrawn"
+
+    expect issue(cobalt).json_at("total") == "22.00"
+    expect refuse(cobalt, id).text_at("verdict") == "upheld"
+    expect history(id)[2..] == ["{acme.id} sender 30.00 pending"]
+  })
+}
+
+test "a correction that's refused changes nothing" {
+  with_server(() => {
+    (acme, cobalt) = acme_and_cobalt()
+    shipped = parcel(acme, named: cobalt)
+    (transport, duty) = (charge(shipped), charge(shipped, scene.duty))
+    handling = charge(shipped, scene.dry_ice)
+    voided = charge(shipped, scene.duty.replace("E1", "E2"))
+    _ = (issue(cobalt), void(voided))
+    before = staff().get("/shipments/{shipped}/charges").body
+
+    both = `{"reason":"No","duty_paid":1,"weight_grams":1}`
+    for id in [transport, duty, handling] {
+      for body in [both, `{"reason":"No"}`, `{"reason":"No","duty_paid":null}`] {
+        expect staff().post("/charges/{id}/corrections", body).status() == 400
+      }
+    }
+
+    for id in [duty, handling, voided] { expect reweigh(id, 4200).status() == 400 }
+    for id in [transport, handling] { expect correct_duty(id, 1.00).status() == 400 }
+    for grams in [0, 5_000_001] { expect reweigh(transport, grams).status() == 400 }
+    (path, good) = ("/charges/{duty}/corrections", `{"reason":"No","duty_paid":1}`)
+    for (part, bad) in [("1", "0"), ("1", "1.005"), ("1", "100000000.01"), ("No", "")] {
+      expect staff().post(path, good.replace(part, bad)).status() == 400
+    }
+
+    expect staff().post(path, good.replace("No", "x".repeat(2001))).status() == 400
+    expect conflict(reweigh(transport, 2500)) == "unchanged"
+    expect conflict(correct_duty(duty, 17.43)) == "unchanged"
+    expect conflict(correct_duty(voided, 1.00)) == "void"
+    expect conflict(correct_duty(voided, 17.43)) == "void"
+    expect reweigh(99, 4200).status() == 404
+    expect cobalt.holder.post(path, good).status() == 403
+    expect staff().get("/shipments/{shipped}/charges").body == before
+  })
 }
 
 // ## Voiding

@@ -85,7 +85,7 @@ data Description is Json, Row {
   tracking_number: Text,
   sender_id: AccountId,
   shipped_at: Moment,
-  weight_grams: Int,
+  weight_grams: Int,  // For transport, the one that the line was priced by.
   kind: Kind,
   customs_entry: Text?,
   service: Service?,
@@ -96,7 +96,8 @@ data DescribedLine is Json, Row { line: format.Flat<Line>, description: Descript
 fn list_lines(viewer: Viewer, edit tx: Tx, id: Int, paging: Paging) -> Page<DescribedLine> {
   invoice = show_invoice(viewer, edit tx, id)
   rows: sql.Rows<DescribedLine> = """
-    select line.*, tracking_number, sender_id, shipped_at, weight_grams, kind, customs_entry, service
+    select line.*, tracking_number, sender_id, shipped_at, kind, customs_entry, service,
+      coalesce(line.priced_grams, shipment.weight_grams) as weight_grams
     from {viewer.lines()}
       join {viewer.charges()} on charge.id = line.charge_id
       join {viewer.shipments()} on shipment.id = charge.shipment_id

@@ -1,24 +1,30 @@
-// Moves a charge from payer to payer. One customer's refusal bills another, so this module alone
-// reaches every account's rows whoever is calling. It returns none of what it reads.
+// Moves a charge from payer to payer, and from price to price. One customer's refusal bills
+// another, so this module alone reaches every account's rows whoever is calling. It returns none of
+// them.
 import server/db { Tx }
 import server/row
 import ./access { AccountId, ChargeId }
-import ./billing { Party }
-import ./charges { Charge }
+import ./billing { Bill, Party }
+import ./charges { Charge, Figure, Line }
 import ./contracts { Contract }
-import ./pricing { Kind }
+import ./pricing { Grams, Kind }
 import ./shipments { Shipment }
 
-// Whether `facts` has this charge's item, and the weight and the parties that are on its waybill.
-spec fn describes(facts: billing.Charge, charge: Charge, shipment: Shipment) -> Bool {
+// Whether `facts` has this charge's item at this figure, and the parties that are on its waybill.
+spec fn describes(
+  facts: billing.Charge,
+  charge: Charge,
+  figure: Figure,
+  shipment: Shipment,
+) -> Bool {
   named = facts.named.account_id
-  facts.weight == shipment.weight_grams
+  facts.weight == (figure.weight_grams else shipment.weight_grams)
     and facts.sender.account_id == shipment.sender_id
     and facts.receiver?.account_id == shipment.receiver_id
     and match facts.item {
       :transport => charge.kind == :transport and named == shipment.bill_to.transport
       :duty(paid) =>
-        charge.kind == :duty and charge.duty_paid == some(paid) and named == shipment.bill_to.duty
+        charge.kind == :duty and figure.duty_paid == some(paid) and named == shipment.bill_to.duty
       :handling(service) => charge.kind == :handling
         and charge.service == some(service)
         and named == shipment.bill_to.handling
@@ -29,13 +35,16 @@ spec fn describes(facts: billing.Charge, charge: Charge, shipment: Shipment) -> 
 pub fn place(edit tx: Tx, id: ChargeId) {
   claim before billing.next_bill(given, _) {
     any Tx.find<Charge> returned some(saved) {
-      any Tx.find<Shipment> returned some(waybill) { describes(given, saved, waybill) }
+      any Tx.find<Shipment> returned some(waybill) {
+        any charges.latest_figure returned latest { describes(given, saved, latest, waybill) }
+      }
     }
   }
 
   books = access.books()
   charge = row.required(tx.find<Charge>(books.charges(), id))
   shipment = row.required(tx.find<Shipment>(books.shipments(), charge.shipment_id))
+  figure = charges.latest_figure(edit tx, books.corrections(), charge, shipment)
   released = tx.all<AccountId>(
     "select account_id from {books.lines()} where charge_id = {id} and status = 'credited'"
   )
@@ -45,8 +54,8 @@ pub fn place(edit tx: Tx, id: ChargeId) {
   receiver =
     shipment.receiver_id.map(account_id => party(edit tx, shipment, charge.kind, account_id))
   facts = billing.Charge {
-    item: charge.item(),
-    weight: shipment.weight_grams,
+    item: charge.item(figure),
+    weight: figure.weight_grams else shipment.weight_grams,
     named,
     receiver,
     sender,
@@ -54,12 +63,44 @@ pub fn place(edit tx: Tx, id: ChargeId) {
 
   bill = billing.next_bill(facts, released)
 
+  // Everyone who was billed before has been released, so this replaces no line of its account's.
+  add_line(edit tx, id, bill, facts.weight, is_rebill: not released.is_empty(), replaces: none)
+}
+
+// Bills the line's account at the new figure, in place of that line. If the price would be the
+// same, it does nothing and returns false.
+pub fn reprice(
+  edit tx: Tx,
+  line: Line,
+  charge: Charge,
+  shipment: Shipment,
+  figure: Figure,
+) -> Bool {
+  // The payer isn't chosen again, since a grant that was saved late could change the choice.
+  payer = party(edit tx, shipment, charge.kind, line.account_id)
+  weight = figure.weight_grams else shipment.weight_grams
+  amount = pricing.price(charge.item(figure), weight, payer.rates)
+  if amount == line.amount { return false }
+
+  replaces = if line.invoice_id is none { line.replaces } else { some(line.id) }
+  withdraw(edit tx, line)
+  bill = Bill { payer, role: line.role, amount }
+  add_line(edit tx, charge.id, bill, weight, line.is_rebill, replaces)
+  true
+}
+
+pub fn withdraw(edit tx: Tx, line: Line) {
+  tx.must_change("update {access.books().lines()} set status = 'withdrawn' where id = {line.id}")
+}
+
+fn add_line(edit tx: Tx, id: ChargeId, bill: Bill, weight: Grams, is_rebill: Bool, replaces: Int?) {
   tx.execute("""
-    insert into {books.lines()} (
-      charge_id, account_id, role, contract_id, authorization_id, amount, is_rebill, status)
+    insert into {access.books().lines()} (
+      charge_id, account_id, role, contract_id, authorization_id, amount, priced_grams,
+      is_rebill, replaces, status)
     values (
       {id}, {bill.payer.account_id}, {bill.role}, {bill.payer.contract_id},
-      {bill.payer.authorization_id}, {bill.amount}, {not released.is_empty()}, 'pending')
+      {bill.payer.authorization_id}, {bill.amount}, {weight}, {is_rebill}, {replaces}, 'pending')
     """)
 }
 

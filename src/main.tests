@@ -196,7 +196,7 @@ fn set_up_customer(name: Str) -> access_test.Customer {
   }
 
   voided = charge(ship(sender, named: customer))
-  _ = (issue(customer), scene.void(voided))
+  _ = (issue(customer), scene.reweigh(voided, 9000), issue(customer), scene.void(voided))
 
   access_test.Customer {
     people: [customer.holder],

@@ -135,10 +135,10 @@ pub fn charge(parcel: Int, body: Str = transport) -> Int { post_charge(parcel, b
 
 pub fn issue(customer: Customer) -> Reply { staff().post("/accounts/{customer.id}/invoices", "") }
 
-// Has the customer refuse its own line of the charge.
+// Has the customer refuse its own latest line of the charge.
 pub fn refuse(customer: Customer, charge_id: Int) -> Reply {
   trail = staff().get("/charges/{charge_id}")
-  for at in 0..trail.int_at("lines.size") {
+  for at in reverse 0..trail.int_at("lines.size") {
     if trail.int_at("lines.{at}.account_id") == customer.id {
       line_id = trail.int_at("lines.{at}.id")
       return customer.holder.post("/lines/{line_id}/refusal", `{"reason":"Not ours"}`)
@@ -146,6 +146,16 @@ pub fn refuse(customer: Customer, charge_id: Int) -> Reply {
   }
 
   panic("the charge was never billed to that customer")
+}
+
+pub fn correct_duty(charge_id: Int, paid: Money) -> Reply {
+  body = json.object().put("reason", "Mistyped").put("duty_paid", paid)
+  staff().post("/charges/{charge_id}/corrections", body.finish())
+}
+
+pub fn reweigh(charge_id: Int, grams: Int) -> Reply {
+  body = json.object().put("reason", "Reweighed").put("weight_grams", grams)
+  staff().post("/charges/{charge_id}/corrections", body.finish())
 }
 
 pub fn void(charge_id: Int) -> Reply {
