@@ -1,6 +1,6 @@
 // Takes generated steps in the service and in a plain model, and compares them. The model is
 // written from NOTES.md, and calls none of the service's code.
-import json
+import json { Json }
 import keys { KeyChecks }
 import sim
 import server/scenarios { Reply, day }
@@ -28,7 +28,21 @@ data Waybill { sender: Who, receiver: Who?, transport: Who, duty: Who, handling:
 data Parcel { waybill: Waybill, shipped_at: Moment }
 data Charge { id: Int, parcel: Int, item: Item }
 data Invoice { who: Who, refuse_by: Moment }
-data Line { charge: Charge, who: Who, amount: Money, invoice: Int? = none, verdict: Text? = none }
+
+data Line {
+  charge: Charge,
+  who: Who,
+  amount: Money,
+  grams: Int,
+  invoice: Int? = none,
+  verdict: Text? = none,
+  is_withdrawn: Bool = false,
+}
+
+type Change = duty(Money) | weight(Int) | void
+
+// `invoice` is the one that it withdrew its line from, if any.
+data Correction { charge: Charge, change: Change, line: Int, invoice: Int? }
 
 data Model {
   contracts: List<Contract> = [],
@@ -37,6 +51,7 @@ data Model {
   charges: List<Charge> = [],
   lines: List<Line> = [],
   invoices: List<Invoice> = [],
+  corrections: List<Correction> = [],
 }
 
 table kind_of(item: Item) -> Kind {
@@ -47,12 +62,39 @@ table kind_of(item: Item) -> Kind {
 
 fn Line.is_credited(self) -> Bool { @verdict == "upheld" }
 
+fn Line.is_pending(self) -> Bool { @invoice is none and not @is_withdrawn }
+fn Line.stands(self) -> Bool { not @is_credited() and not @is_withdrawn }
+
+fn Model.changes(self, charge: Charge) -> List<Change> {
+  @corrections.filter(made => made.charge == charge).map(made => made.change)
+}
+
+fn Model.is_void(self, charge: Charge) -> Bool { @changes(charge).has(:void) }
+
+fn Model.latest_grams(self, charge: Charge) -> Int {
+  var grams = @parcels[charge.parcel].waybill.grams
+  for change in @changes(charge) {
+    if change is :weight(corrected) { grams = corrected }
+  }
+
+  grams
+}
+
+fn Model.latest_item(self, charge: Charge) -> Item {
+  var item = charge.item
+  for change in @changes(charge) {
+    if change is :duty(paid) { item = :duty(paid) }
+  }
+
+  item
+}
+
 fn Model.amount(self, charge: Charge, who: Who) -> Money {
   parcel = @parcels[charge.parcel]
   started = @contracts.filter(terms => terms.who == who and terms.starts_at <= parcel.shipped_at)
   base = started.sorted_by(terms => terms.starts_at).last()?.base else who.opening_base
-  match charge.item {
-    :transport => Money.units(100 * (base + (parcel.waybill.grams + 999) / 1000))
+  match @latest_item(charge) {
+    :transport => Money.units(100 * (base + (@latest_grams(charge) + 999) / 1000))
     :duty(paid) => paid
     :handling(:dry_ice) => Money.units(10 * base)
     :handling(:dangerous_goods) => 40.00
@@ -77,7 +119,8 @@ fn Model.lines_of(self, charge: Charge) -> List<Line> {
   @lines.filter(line => line.charge == charge)
 }
 
-fn Model.bill_next_payer(edit self, charge: Charge) {
+// Only upheld refusals move a charge on.
+fn Model.payer(self, charge: Charge) -> Who {
   waybill = @parcels[charge.parcel].waybill
   var order: List<Who> = match charge.item {
     :transport => [waybill.transport]
@@ -90,8 +133,12 @@ fn Model.bill_next_payer(edit self, charge: Charge) {
   }
 
   order.push_unique(waybill.sender)
-  payer = order[@lines_of(charge).size]
-  @lines.push(Line { charge, who: payer, amount: @amount(charge, payer) })
+  order[@lines_of(charge).count(line => line.is_credited())]
+}
+
+fn Model.bill_payer(edit self, charge: Charge) {
+  who = @payer(charge)
+  @lines.push(Line { charge, who, amount: @amount(charge, who), grams: @latest_grams(charge) })
 }
 
 fn Model.role(self, line: Line) -> Text {
@@ -107,16 +154,19 @@ fn Model.verdict(self, line: Line, invoice: Int, now: Moment) -> Text {
 }
 
 fn Model.is_seeking_payer(self, charge: Charge, now: Moment) -> Bool {
+  if @is_void(charge) { return false }
   lines = @lines_of(charge)
   live = lines[lines.size - 1]
   invoice = live.invoice else return true
-  lines.size > 1 and @verdict(live, invoice, now) == "upheld"
+  lines.any(line => line.is_credited()) and @verdict(live, invoice, now) == "upheld"
 }
 
 fn Model.history(self, charge: Charge) -> List<Text> {
   @lines_of(charge).map(line => {
     status = if line.is_credited() {
       "credited"
+    } else if line.is_withdrawn {
+      "withdrawn"
     } else if line.invoice is none {
       "pending"
     } else {
@@ -194,14 +244,14 @@ fn Model.charge(edit self, parcel: Int, item: Item) {
 
   charge = Charge { id: reply.int_at("id"), parcel, item }
   @charges.push(charge)
-  @bill_next_payer(charge)
+  @bill_payer(charge)
   expect scene.history(charge.id) == @history(charge)
 }
 
 fn Model.issue(edit self, who: Who, customer: Customer) {
   began = Clock.now()
   reply = scene.issue(customer)
-  pending = @lines.filter(line => line.who == who and line.invoice is none)
+  pending = @lines.filter(line => line.who == who and line.is_pending())
   if pending.is_empty() {
     expect reply.text_at("code") == "nothing_to_invoice"
     return
@@ -210,7 +260,7 @@ fn Model.issue(edit self, who: Who, customer: Customer) {
   expect reply.json_at("total") == pending.sum(line => line.amount).text()
   invoice = @invoices.size
   for edit line in @lines {
-    if line.who == who and line.invoice is none { line.invoice = invoice }
+    if line.who == who and line.is_pending() { line.invoice = invoice }
   }
 
   @invoices.push(Invoice {
@@ -224,16 +274,51 @@ fn Model.refuse(edit self, customer: Customer, at: Int) {
   reply = customer.holder.post("/lines/{at + 1}/refusal", `{"reason":"Not ours"}`)
   if line.who.id != customer.id or line.invoice is none {
     expect reply.status() == 404
+  } else if line.is_withdrawn {
+    expect reply.text_at("code") == "withdrawn"
   } else if line.invoice is some(invoice) and line.verdict is none {
     verdict = @verdict(line, invoice, time_in(reply, "refused_at", began))
     expect reply.text_at("verdict") == verdict
     @lines[at].verdict = verdict
-    if verdict == "upheld" { @bill_next_payer(line.charge) }
+    if verdict == "upheld" { @bill_payer(line.charge) }
   } else {
     expect reply.text_at("code") == "already_refused"
   }
 
   expect scene.history(line.charge.id) == @history(line.charge)
+}
+
+fn Model.correct(edit self, charge: Charge, change: Change) {
+  (reply, suits, is_unchanged) = match change {
+    :duty(paid) => (
+      scene.correct_duty(charge.id, paid),
+      charge.item is :duty(_),
+      @latest_item(charge) == :duty(paid),
+    )
+    :weight(grams) =>
+      (scene.reweigh(charge.id, grams), charge.item is :transport, @latest_grams(charge) == grams)
+    :void => (scene.void(charge.id), true, false)
+  }
+
+  if not suits {
+    expect reply.status() == 400
+  } else if @is_void(charge) {
+    expect reply.text_at("code") == "void"
+  } else if is_unchanged {
+    expect reply.text_at("code") == "unchanged"
+  } else {
+    expect reply.status() == 201
+    at = @lines.find_last_where(line => line.charge == charge) else panic("each charge has a line")
+    line = @lines[at]
+    @corrections.push(Correction { charge, change, line: at, invoice: none })
+    if change is not :weight(_) or @amount(charge, line.who) != line.amount {
+      @lines[at].is_withdrawn = true
+      @corrections[@corrections.size - 1].invoice = line.invoice
+      if change is not :void { @bill_payer(charge) }
+    }
+  }
+
+  expect scene.history(charge.id) == @history(charge)
 }
 
 // Skips to this long after the next deadline for refusing a line.
@@ -243,10 +328,78 @@ fn Model.skip_to_deadline(self, offset: Duration) {
   if times.min() is some(time) { scene.skip(time - now) }
 }
 
+data ShownTrail is Json { void: Bool, duty_paid: Money?, weight_grams: Int? }
+data ShownDescription { weight_grams: Int }
+data ShownLine is Json { id: Int, replaces: Int?, description: ShownDescription }
+
+data ShownCorrection is Json {
+  charge_id: Int,
+  void: Bool,
+  duty_paid: Money?,
+  weight_grams: Int?,
+  line_id: Int,
+  account_id: Int,
+  credit: Money,
+  invoice_id: Int?,
+}
+
+fn Model.shown_trail(self, charge: Charge) -> ShownTrail {
+  ShownTrail {
+    void: @is_void(charge),
+    duty_paid: if @latest_item(charge) is :duty(paid) { some(paid) } else { none },
+    weight_grams: if charge.item is :transport { some(@latest_grams(charge)) } else { none },
+  }
+}
+
+fn Model.shown_line(self, at: Int) -> ShownLine {
+  line = @lines[at]
+  replaced = @lines[..at].find_last_where(earlier => {
+    earlier.charge == line.charge and earlier.who == line.who and earlier.invoice is not none
+  })
+
+  description = ShownDescription { weight_grams: line.grams }
+  ShownLine { id: at + 1, replaces: replaced.map(position => position + 1), description }
+}
+
+fn Model.shown_correction(self, made: Correction) -> ShownCorrection {
+  line = @lines[made.line]
+  ShownCorrection {
+    charge_id: made.charge.id,
+    void: made.change is :void,
+    duty_paid: if made.change is :duty(paid) { some(paid) } else { none },
+    weight_grams: if made.change is :weight(grams) { some(grams) } else { none },
+    line_id: made.line + 1,
+    account_id: line.who.id,
+    credit: if made.invoice is none { 0 } else { line.amount },
+    invoice_id: made.invoice.map(at => at + 1),
+  }
+}
+
+fn Model.compare_corrections(self, customers: [Customer]) {
+  all = @corrections.map(made => @shown_correction(made))
+  expect json.decode<List<ShownCorrection>>(staff().get("/corrections").json_at("items")) == all
+  for customer in customers {
+    listed = customer.holder.get("/corrections").json_at("items")
+    expect json.decode<List<ShownCorrection>>(listed)
+      == all.filter(made => made.account_id == customer.id and made.invoice_id is not none)
+  }
+}
+
+// Once all that's pending is invoiced, each account owes the price of the charges that it's the
+// payer of, and nothing else. This doesn't look at the amounts of the model's lines.
+fn Model.settle(self, customers: [Customer]) {
+  for who in Who.all {
+    _ = scene.issue(customers[Int(who)])
+    own = @charges.filter(charge => not @is_void(charge) and @payer(charge) == who)
+    expect scene.balance(customers[Int(who)]) == own.sum(charge => @amount(charge, who))
+  }
+}
+
 fn Model.compare_books(self, customers: [Customer]) {
   for charge in @charges {
     expect scene.history(charge.id) == @history(charge)
     trail = staff().get("/charges/{charge.id}")
+    expect json.decode<ShownTrail>(trail.body) == @shown_trail(charge)
     expect List.filled_by(
       trail.int_at("refusals.size"),
       at => trail.text_at("refusals.{at}.verdict"),
@@ -256,10 +409,14 @@ fn Model.compare_books(self, customers: [Customer]) {
   for at, invoice in @invoices {
     shown = customers[Int(invoice.who)].holder.get("/invoices/{at + 1}")
     lines = @lines.filter(line => line.invoice == at)
-    owed = lines.filter(line => not line.is_credited())
+    owed = lines.filter(line => line.stands())
     expect shown.json_at("total") == lines.sum(line => line.amount).text()
     expect shown.json_at("balance") == owed.sum(line => line.amount).text()
     expect json.decode<Moment>(shown.json_at("refuse_by")) == invoice.refuse_by
+
+    listed = customers[Int(invoice.who)].holder.get("/invoices/{at + 1}/lines").json_at("items")
+    positions = List.filled_by(@lines.size, line => line).filter(line => @lines[line].invoice == at)
+    expect json.decode<List<ShownLine>>(listed) == positions.map(line => @shown_line(line))
   }
 }
 
@@ -275,12 +432,17 @@ table Step         | weight: Int {
   issue            | 6
   refuse_open_line | 7
   refuse_any_line  | 1
+  correct          | 7
+  change_anyhow    | 2
   skip_day         | 1
   skip_to_deadline | 2
 }
 
 fn any_customer() -> Who { sim.one_of(Who.all) }
 fn any_customer_or_none() -> Who? { Who.all.get(Sim.below(5)) }
+
+fn any_grams() -> Int { sim.one_of([1, 1000, 1001, 5_000_000]) }
+fn any_duty() -> Money { Money.units(sim.one_of([1, 1743, 10_000_000_000])) }
 
 fn any_waybill() -> Waybill {
   Waybill {
@@ -289,14 +451,14 @@ fn any_waybill() -> Waybill {
     transport: any_customer(),
     duty: any_customer(),
     handling: any_customer(),
-    grams: sim.one_of([1, 1000, 1001, 5_000_000]),
+    grams: any_grams(),
   }
 }
 
 fn any_item() -> Item {
   match sim.one_of(Kind.all) {
     :transport => :transport
-    :duty => :duty(Money.units(sim.one_of([1, 1743, 10_000_000_000])))
+    :duty => :duty(any_duty())
     :handling => :handling(sim.one_of(Service.all))
   }
 }
@@ -327,6 +489,19 @@ fn Model.take_step(edit self, customers: [Customer], step: Step) {
       @refuse(customers[Int(@lines[chosen].who)], chosen)
     }
     :refuse_any_line => if not @lines.is_empty() { @refuse(customer, Sim.below(@lines.size)) }
+    :correct => {
+      open = @charges.filter(charge => charge.item is not :handling(_) and not @is_void(charge))
+      if open.is_empty() { return }
+      charge = sim.one_of(open)
+      @correct(
+        charge,
+        if charge.item is :transport { :weight(any_grams()) } else { :duty(any_duty()) },
+      )
+    }
+    :change_anyhow => if not @charges.is_empty() {
+      changes: List<Change> = [:void, :void, :weight(any_grams()), :duty(any_duty())]
+      @correct(sim.one_of(@charges), sim.one_of(changes))
+    }
     :skip_day => scene.skip(day)
     :skip_to_deadline => @skip_to_deadline(sim.one_of([-1m, 1m]))
   }
@@ -338,12 +513,14 @@ test "the service agrees with the model, whatever is done in whatever order" (_s
     customers = Who.all.map(who => open_account(who.name, who.opening_base, who.refusal_days))
     steps = Step.all.flat_map(step => List.filled(step.weight, step))
     var model = Model {}
-    for _ in 0..120 {
+    for _ in 0..150 {
       model.take_step(customers, sim.one_of(steps))
       seeking = model.charges.filter(charge => model.is_seeking_payer(charge, Clock.now()))
       expect scene.seeking_payer() == seeking.map(charge => charge.id)
     }
 
     model.compare_books(customers)
+    model.compare_corrections(customers)
+    model.settle(customers)
   })
 }
