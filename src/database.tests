@@ -646,3 +646,15 @@ test "after an upgrade, an older line can be refused, but not a sender's with th
       .contains("verdict_follows_from_facts")
   })
 }
+
+test "after an upgrade, an older line shows its waybill's weight, and can be corrected or voided" {
+  test_db.run(main.main, Migrations.steps[..first_release_steps], inserts: [older_rows], () => {
+    expect scene.staff().get("/invoices/1/lines").int_at("items.0.description.weight_grams") == 1500
+    expect scene.correct_duty(1, 5.00).int_at("lines.1.replaces") == 1
+    expect scene.history(1) == ["2 third_party 17.43 withdrawn", "2 third_party 5.00 pending"]
+    expect scene.void(2).json_at("corrections.0.credit") == "1.00"
+    for id in [1, 2] {
+      expect scene.staff().get("/invoices/{id}").json_at("balance") == "0.00"
+    }
+  })
+}

@@ -133,6 +133,119 @@ test "a charge and a rebill that race two invoices each end up on just one" {
   })
 }
 
+// ## Corrections among other writes
+
+test "a line that's refused as it's corrected is credited once, and one payer has the new price" {
+  set_time_limit(5m)
+  with_server(() => {
+    (acme, cobalt) = scene.acme_and_cobalt()
+    id = charge(ship(acme, named: cobalt, grams: 2500))
+    _ = issue(cobalt)
+
+    (refused, corrected) = simulate(
+      only: [],
+      () => tasks.all(
+        () => cobalt.holder.post("/lines/1/refusal", refusal),
+        () => scene.reweigh(id, 4200),
+      ),
+    )
+
+    expect corrected.status() == 201
+    expect cobalt.holder.get("/invoices/1").json_at("credited") == "18.00"
+    pending = history(id).filter(line => line.ends_with("pending"))
+    if refused.status() == 201 {
+      expect refused.text_at("verdict") == "upheld"
+        and pending == ["{acme.id} sender 30.00 pending"]
+    } else {
+      expect refused.status() == 409 and refused.text_at("code") == "withdrawn"
+      expect pending == ["{cobalt.id} third_party 22.00 pending"]
+    }
+  })
+}
+
+// This correction changes no line, so only what the two read can put them in an order.
+test "a rebill doesn't miss a new weight that left the refuser's price the same" {
+  set_time_limit(5m)
+  with_server(() => {
+    (ann, cy) = (open_account("ann", 10), open_account("cy", 30, per_kg: 0))
+    id = charge(ship(ann, named: cy))
+    _ = issue(cy)
+
+    (refused, corrected) = simulate(
+      only: [],
+      () => tasks.all(
+        () => cy.holder.post("/lines/1/refusal", refusal),
+        () => scene.reweigh(id, 4200),
+      ),
+    )
+
+    expect refused.text_at("verdict") == "upheld" and corrected.status() == 201
+    expect issue(ann).json_at("total") == "15.00" and scene.balance(cy) == 0
+  })
+}
+
+test "clerks who correct or void a charge as it's invoiced leave it billed as the last one said" {
+  set_time_limit(5m)
+  voids = each(false, true)
+  with_server(() => {
+    ann = open_account("ann")
+    id = charge(ship(ann, named: ann), scene.duty)
+    replies = simulate(only: [], () => tasks.map_index(3, at => match at {
+      0 => issue(ann)
+      1 => scene.correct_duty(id, 5.00)
+      else => if voids { scene.void(id) } else { scene.correct_duty(id, 7.00) }
+    }))
+
+    expect replies[0].status() == 201
+      or voids and replies[0].text_at("code") == "nothing_to_invoice"
+    expect replies[1].status() == 201 or voids and replies[1].text_at("code") == "void"
+    expect replies[2].status() == 201
+
+    _ = issue(ann)
+    trail = staff().get("/charges/{id}")
+    saved = trail.int_at("corrections.size")
+    expect saved == replies[1..].count(reply => reply.status() == 201)
+    expect scene.balance(ann).text()
+      == if voids { "0.00" } else { trail.json_at("corrections.{saved - 1}.duty_paid") }
+  })
+}
+
+test "a correction is credited and billed again once, whatever fails" {
+  set_time_limit(5m)
+  with_server(() => {
+    ann = open_account("ann")
+    id = charge(ship(ann, named: ann), scene.duty)
+    _ = issue(ann)
+
+    (path, body) = ("/charges/{id}/corrections", `{"reason":"Refunded","duty_paid":5}`)
+    clerk = staff().with_header("idempotency-key", "k")
+    first_try = with_faults(() => clerk.post(path, body))
+    if scene.corrections(staff()).is_empty() {
+      expect first_try.end is not :status(201)
+      expect history(id) == ["{ann.id} sender 17.43 invoiced"]
+    }
+
+    expect clerk.post(path, body).int_at("corrections.size") == 1
+    expect history(id) == ["{ann.id} sender 17.43 withdrawn", "{ann.id} sender 5.00 pending"]
+    expect scene.balance(ann) == 0
+  })
+}
+
+test "a correction doesn't move a charge to a receiver whose grant was saved after the rebill" {
+  with_server(() => {
+    (ann, bo, cy) = (open_account("ann"), open_account("bo"), open_account("cy"))
+    id = charge(ship(ann, named: cy, receiver_id: bo.id))
+    _ = (issue(cy), scene.refuse(cy, id))
+    scene.execute("""
+      insert into standing_authorization (account_id, kind, granted_at, granted_by)
+      select account_id, 'transport', now() - {1h}, id from app_user where account_id = {bo.id}
+      """)
+
+    expect scene.reweigh(id, 4200).status() == 201
+    expect history(id)[1..] == ["{ann.id} sender 12.00 withdrawn", "{ann.id} sender 15.00 pending"]
+  })
+}
+
 // ## What billing costs
 // A statement takes no time in a scene, so these count rows.
 
@@ -208,5 +321,22 @@ test "billing a charge reads few rows, however many there are about other parcel
     scene.add_grants(cy, senders, times: 3000 / senders)
     parcel = ship(ann, named: if is_payers_own { cy } else { bo }, receiver_id: bo.id)
     expect rows_to_bill(parcel) < 500
+  })
+}
+
+test "a charge that's been corrected a thousand times doesn't slow the billing of others" {
+  set_time_limit(2m)
+  with_server(() => {
+    (ann, bo) = (open_account("ann"), open_account("bo"))
+    id = charge(ship(ann, named: ann))
+    scene.execute("""
+      insert into correction (
+        charge_id, reason, void, weight_grams, corrected_at, corrected_by,
+        line_id, account_id, withdrew, credit)
+      select {id}, 'Reweighed', false, 1000 + n, now(), 1, 1, {ann.id}, false, 0
+      from generate_series(1, 1000) n
+      """)
+
+    expect rows_to_bill(ship(ann, named: bo)) < 500
   })
 }

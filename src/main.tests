@@ -220,6 +220,9 @@ fn set_up_search(name: Str) -> access_test.Customer {
   parcel = ship(sender, named: customer, receiver_id: customer.id)
   id = charge(parcel, scene.duty)
   _ = (charge(parcel), authorize(customer, :handling), issue(customer), refuse(customer, id))
+  reweighed = charge(ship(sender, named: customer))
+  _ = (issue(customer), scene.reweigh(reweighed, 9000), scene.correct_duty(id, 5.00))
+  _ = scene.void(reweighed)
   access_test.Customer { people: [staff(), customer.holder, sender.holder] }
 }
 
@@ -271,5 +274,23 @@ test "the next payers can't tell who was billed before them" {
       () => pass_through(cy, ann, bo),
       () => pass_through(di, ann, bo),
     )
+  })
+}
+
+test "those who paid before or after can't tell how a payer's line was corrected, or why" {
+  set_time_limit(5m)
+  two_worlds.run(with_server, worlds => {
+    (ann, bo, cy) = (open_account("ann"), open_account("bo"), open_account("cy"))
+    id = charge(ship(ann, named: cy, receiver_id: bo.id), scene.duty)
+    _ = (issue(cy), refuse(cy, id), issue(bo))
+
+    path = "/charges/{id}/corrections"
+    _ = worlds.secretly_either(
+      bo.holder,
+      [ann.holder, cy.holder],
+      () => staff().post(path, `{"reason":"Undervalued","duty_paid":900}`),
+      () => staff().post(path, `{"reason":"Refunded","duty_paid":3}`),
+    )
+    _ = (scene.correct_duty(id, 20.00), issue(bo), refuse(bo, id), issue(ann))
   })
 }
