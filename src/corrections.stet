@@ -44,6 +44,17 @@ table takes(kind: Kind, duty_paid: DutyPaid?, weight_grams: Grams?) -> Bool {
 }
 
 fn correct_charge(staff: Staff, edit tx: Tx, id: ChargeId, new: NewCorrection) -> Created<Trail> {
+  // The figure that was sent prices the present line, and the record says what became of that line.
+  claim if succeeds { record returned _ }
+  claim before record(_, _, recorded, _, saved, was_withdrawn) {
+    saved is some(given)
+      and given == Figure { duty_paid: new.duty_paid, weight_grams: new.weight_grams }
+      and (any present_line returned present { recorded == present })
+      and any ledger.reprice(_, repriced, _, _, priced_by) returned outcome {
+        (repriced, priced_by, outcome) == (recorded, given, was_withdrawn)
+      }
+  }
+
   charge = error.found(tx.find<Charge>(access.charges(staff), id))
   error.check(
     takes(charge.kind, new.duty_paid, new.weight_grams),

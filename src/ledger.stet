@@ -7,7 +7,7 @@ import ./access { AccountId, ChargeId }
 import ./billing { Bill, Party }
 import ./charges { Charge, Figure, Line }
 import ./contracts { Contract }
-import ./pricing { Grams, Kind }
+import ./pricing { Grams, Kind, Money, Rates }
 import ./shipments { Shipment }
 
 // Whether `facts` has this charge's item at this figure, and the parties that are on its waybill.
@@ -67,6 +67,14 @@ pub fn place(edit tx: Tx, id: ChargeId) {
   add_line(edit tx, id, bill, facts.weight, is_rebill: not released.is_empty(), replaces: none)
 }
 
+// Whether `amount` is what a charge of this kind costs at this figure, under these rates.
+spec fn is_price_at(amount: Money, kind: Kind, figure: Figure, rates: Rates) -> Bool {
+  (if kind == :duty { figure.duty_paid == some(amount) })
+    and if kind == :transport and figure.weight_grams is some(grams) {
+      pricing.is_contract_price(amount, :transport, grams, rates)
+    }
+}
+
 // Bills the line's account at the new figure, in place of that line. If the price would be the
 // same, it does nothing and returns false.
 pub fn reprice(
@@ -76,6 +84,29 @@ pub fn reprice(
   shipment: Shipment,
   figure: Figure,
 ) -> Bool {
+  // The payer stays, and pays its own price at the new figure, by a new line or by the old one.
+  claim before add_line(_, id, bill, _, is_rebill, _) {
+    id == charge.id
+      and (bill.payer.account_id, bill.role, is_rebill)
+        == (line.account_id, line.role, line.is_rebill)
+      and (any party returned found { bill.payer == found })
+      and is_price_at(bill.amount, charge.kind, figure, bill.payer.rates)
+      and bill.amount != line.amount
+  }
+
+  claim if succeeds and not result {
+    any party returned found {
+      found.account_id == line.account_id
+        and is_price_at(line.amount, charge.kind, figure, found.rates)
+    }
+  }
+
+  // Nobody is billed twice, or let off: one line goes and one comes, or neither.
+  claim before withdraw(_, withdrawn) { withdrawn == line }
+  claim if succeeds {
+    withdraw.calls.size == add_line.calls.size and add_line.calls.size == if result { 1 } else { 0 }
+  }
+
   // The payer isn't chosen again, since a grant that was saved late could change the choice.
   payer = party(edit tx, shipment, charge.kind, line.account_id)
   weight = figure.weight_grams else shipment.weight_grams

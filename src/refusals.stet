@@ -45,6 +45,11 @@ fn refuse_line(holder: Holder, edit tx: Tx, id: Int, new: NewRefusal) -> Created
       and (any Clock.now returned time { refused_at == time })
   }
 
+  // A withdrawn line has had its credit, so no refusal of it is judged.
+  claim before billing.judge(_, _, _, _) {
+    any Tx.find<Line> returned some(saved) { saved.status != :withdrawn }
+  }
+
   // The charge goes to another payer exactly when the refusal is upheld.
   claim before ledger.place(_, _) { billing.judge returned :upheld }
   claim if succeeds {
