@@ -1,5 +1,6 @@
 #!/usr/bin/env python3
-"""Bills more than a full invoice of the largest charges, and refuses one with the longest reason."""
+"""Bills more than a full invoice of the largest charges, and refuses, corrects and voids some with
+the longest reason."""
 import os
 import subprocess
 
@@ -58,3 +59,15 @@ with running(copies=1):
     assert refusal["credit"] == HIGHEST_TRANSPORT
     [trail] = all_pages("/charges/seeking-payer")
     assert trail["refusals"] == [refusal]
+
+    # The trail grows to over a megabyte.
+    reason = {"reason": "📦" * 2000}
+    corrected, voided = (line["charge_id"] for line in lines[:2])
+    for grams in [1, 5_000_000] * 75:
+        trail = call("POST", f"/charges/{corrected}/corrections", {**reason, "weight_grams": grams})
+    assert trail["lines"][-1]["amount"] == HIGHEST_TRANSPORT
+    assert trail["lines"][-1]["replaces"] == lines[0]["id"]
+    assert all_pages("/corrections") == trail["corrections"]
+
+    call("POST", f"/charges/{voided}/void", reason)
+    assert call("GET", f"/invoices/{invoice['id']}", token=token)["credited"] == 3 * HIGHEST_TRANSPORT

@@ -1,5 +1,5 @@
 #!/usr/bin/env python3
-"""Two copies share a database, and every invoice and refusal is sent to both at once."""
+"""Two copies share a database, and every invoice, refusal, correction and void is sent to both at once."""
 from decimal import Decimal
 
 from service import all_pages, at_once, call, open_account, running, send
@@ -49,3 +49,11 @@ with running(copies=2):
     assert balance(cy_token) == balance(bo_token) == 0
     assert balance(ann_token) == PARCELS * Decimal("37.43")
     assert all_pages("/charges/seeking-payer") == []
+
+    charges = [line["charge_id"] for line in lines if line["description"]["kind"] == "duty"]
+    post_to_both([f"/charges/{id}/corrections" for id in charges], {"reason": "Refund", "duty_paid": 5})
+    post_to_both([f"/accounts/{ann}/invoices"])
+    assert balance(ann_token) == PARCELS * 25
+
+    post_to_both([f"/charges/{id}/void" for id in charges], {"reason": "Full refund"})
+    assert balance(ann_token) == PARCELS * 20
