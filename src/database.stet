@@ -478,7 +478,7 @@ pub Migrations is db.Schema {
           set search_path from current set enable_seqscan = off set jit = off
         as $$
         declare
-          present line%rowtype;
+          present record;
           broken text;
         begin
           select * into strict present from line where id = new.line_id;

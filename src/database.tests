@@ -610,6 +610,34 @@ test "a corrected duty line is for exactly the new figure" {
   })
 }
 
+// A connection then looks up the types of its triggers' variables again, by name, and Postgres has
+// a type of its own called `line`.
+test "a correction is still checked and saved after the table of lines has been analyzed" {
+  with_server(() => {
+    (ann, _, cy, _) = open_accounts()
+    _ = charge(ship(ann, named: cy))
+    with db.Pool = db.new_pool(), db.Db = test_db.of_scene() {
+      db.transaction(tx => {
+        for weight_grams in [1501, 1502] {
+          same_price = NewCorrection {
+            invoice_id: none,
+            credit: 0,
+            void: false,
+            withdrew: false,
+            weight_grams,
+          }
+
+          tx.execute(db.unchecked(same_price.insert()))
+          tx.execute(db.unchecked("set constraints all immediate"))
+          tx.execute(db.unchecked("analyze line"))
+        }
+      })
+    }
+
+    expect scene.corrections(scene.staff()) == [1, 2]
+  })
+}
+
 // ## A database from before these rules
 
 const first_release_steps = 17
