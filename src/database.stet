@@ -522,16 +522,18 @@ pub Migrations is db.Schema {
     db_rules.drop("line_keeps_its_terms"),
 
     // These find the latest figure in an array, since `limit 1` could have Postgres walk the whole
-    // table in order of id.
+    // table in order of id. This goes by the newest line, and not by the live one, because a rule
+    // that reads `status` runs for each line of a new invoice.
     db_rules.always(
       "duty_passes_through_as_corrected",
       "charge",
       """
-        kind <> 'duty' or not exists (
-          select 1 from line
-          where charge_id = charge.id and status in ('pending', 'invoiced') and amount <> coalesce(
-            (select (array_agg(duty_paid order by id desc))[1] from correction where charge_id = charge.id),
-            charge.duty_paid))
+        kind <> 'duty'
+          or (select (array_agg(amount order by id desc))[1] from line where charge_id = charge.id)
+            = coalesce(
+              (select (array_agg(duty_paid order by id desc))[1] from correction
+                where charge_id = charge.id and not void),
+              duty_paid)
         """,
     ),
     db_rules.drop("duty_passes_through"),
