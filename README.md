@@ -3,8 +3,8 @@
 An air parcel carrier's billing service: an HTTP API on Postgres, written in Stet. A parcel's
 transport, duty and special handling can each be billed to its sender, its receiver or a third party.
 When a holder refuses a line that it never authorized, the service credits that invoice and reprices
-the charge for the next responsible party. NOTES.md has the rules, and what was decided where the
-spec is silent.
+the charge for the next responsible party. Staff can correct a charge or void it. NOTES.md has the
+rules, and what was decided where the spec is silent.
 
 ## Running it
 Postgres 14 or later has to be installed.
@@ -14,7 +14,8 @@ Postgres 14 or later has to be installed.
 
 That serves http://127.0.0.1:8080 on a development database. A built program takes its database from
 `DATABASE_URL`, its address from `HOST` and `PORT`, and the names that it answers to from `HOSTS`.
-Several copies can share a database.
+Several copies can share a database. Stop any that are from before corrections when you upgrade, since
+they'd leave those credits off invoices. Such a build won't start again on the upgraded database.
 
 In this example, run with the same `ADMIN_TOKEN` on an empty database, Acme ships a parcel on Cobalt's
 account without asking:
@@ -35,8 +36,8 @@ Cobalt's 18.00 is credited, and 26.00 waits for Acme's next invoice.
 ## The API
 Callers are the carrier's *staff*, or *holders* who act for one account. A charge has a *line* for each
 account that it has been billed to, which is `pending`, then `invoiced`, and `credited` if its refusal
-is upheld. Transport costs the contract's base plus its rate for each kilogram begun, and handling a
-flat fee for the service. Fields marked `?` are optional.
+is upheld, or `withdrawn` by a correction or a void. Transport costs the contract's base plus its rate
+for each kilogram begun, and handling a flat fee for the service. Fields marked `?` are optional.
 
 | For staff | |
 |-|-|
@@ -49,56 +50,86 @@ flat fee for the service. Fields marked `?` are optional.
 | `GET /shipments` | Filter by `tracking_number` |
 | `POST /shipments/:id/charges` | `kind`. `duty` takes `duty_paid` and `customs_entry`. `handling` takes a `service`: `dangerous_goods`, `dry_ice`, `oversize` or `saturday_delivery` |
 | `POST /accounts/:id/invoices` | Invoices the account's pending lines |
-| `GET /charges/:id`, `GET /shipments/:id/charges` | Each charge with its trail of `lines` and `refusals` |
+| `POST /charges/:id/corrections` | `reason`, and `duty_paid` for duty or `weight_grams` for transport. Replies with the trail. The figure that the charge already has gets 409 `unchanged` |
+| `POST /charges/:id/void` | `reason`. Cancels a charge of any kind for good, and replies with the trail. Correcting or voiding it then gets 409 `void`, and it can't be recorded again |
+| `GET /charges/:id`, `GET /shipments/:id/charges` | Each charge's trail: its latest `duty_paid` or `weight_grams`, whether it's `void`, and its `lines`, `refusals` and `corrections` |
 | `GET /charges/seeking-payer` | The same, for those still looking for a payer. Filter by `account_id` or `rebilled` |
 
 | For holders | |
 |-|-|
 | `POST /authorizations` | Agrees to pay a `kind` of charge on parcels from `sender_id`, which is null for any sender |
 | `DELETE /authorizations/:id` | Ends that, and the account's others with the same `kind` and `sender_id`, for parcels shipped from now on. If it has already ended, nothing changes |
-| `POST /lines/:id/refusal` | `reason`. The reply is 201, with a `verdict` of `upheld`, `authorized`, `too_late` or `last_resort` |
+| `POST /lines/:id/refusal` | `reason`. The reply is 201, with a `verdict` of `upheld`, `authorized`, `too_late` or `last_resort`. A withdrawn line gets 409 `withdrawn` |
 
 | For both | A holder sees only its own |
 |-|-|
 | `GET /accounts` | |
 | `GET /contracts`, `/authorizations`, `/invoices`, `/refusals` | Filter by `account_id` |
+| `GET /corrections` | Filter by `account_id`. A holder sees only those that withdrew a line from its invoices |
 | `GET /invoices/:id`, `GET /invoices/:id/lines` | An invoice has its `total`, what's been `credited`, the `balance` and `refuse_by` |
 
 A parcel has to be recorded within 180 days (of 24 hours) of being shipped. An older `shipped_at` gets
-400 with the code `too_old`. Once it's recorded, it can be charged, invoiced, refused and rebilled at any age.
+400 with the code `too_old`. Once it's recorded, it can be charged, invoiced, refused, rebilled, corrected
+and voided at any age.
 
 A list has up to 100 `items`, and a `next` to pass as `after`. Send an `idempotency-key` header to make
 a write safe to retry. Times are RFC 3339. `GET /healthz` needs no token.
 
+### Correcting and voiding
+**Staff: the payer reads your `reason`** if the correction or void withdraws a line from its invoice.
+Write it for that customer, and don't name another or its prices.
+
+Either withdraws the charge's present line. A pending one never reaches an invoice. An invoiced one is
+added in full to its invoice's `credited`, whatever the deadline or the payer, and the `total` stays.
+A correction then adds a pending line for the same account, at the new figure, which can be refused like
+any other. A new weight that leaves this payer's price the same is recorded, and counts for any rebill,
+but withdraws and adds nothing.
+
+A correction has `id`, `charge_id`, `reason`, `void`, its figure if any, `corrected_at`, `corrected_by`,
+the `line_id` and `account_id` of the line that was present, and the `credit` that it took off an
+invoice. It has `invoice_id` only if it withdrew an invoiced line. If a line's account was invoiced for
+that charge before, its `replaces` is the id of the latest such line. An invoice's transport line shows
+the weight that it was priced by, and the waybill keeps the declared one.
+
 ## What's proved, checked and tested
-**Proved,** in src/billing.stet, src/pricing.stet, src/ledger.stet, src/refusals.stet and src/shipments.stet:
+**Proved,** in src/billing.stet, src/pricing.stet, src/ledger.stet, src/refusals.stet, src/corrections.stet
+and src/shipments.stet:
 - The payer that's chosen is the named account, else a responsible receiver, else the sender, and is
   never one of those found to have been released by an upheld refusal. Its role is its part in the parcel.
 - Duty is priced at exactly what was paid, transport at the base plus each kilogram begun, and handling
   at its service's fee. The rates are those found for the chosen payer, and a refuser's make no difference.
-- That decision is given the item, the weight and the parties of the charge and the waybill that were read.
+- That decision is given the item and the parties of the charge and the waybill that were read, and the
+  duty or weight that was found to be the latest.
 - A refusal is upheld exactly when it's in time, its line isn't marked as the sender's and no
   authorization was found. Any other verdict gives a true reason. So a bill that was made as above never
   releases the sender, and there's always a next payer.
 - That verdict is reached from the line and the deadline that were read, and from the clock. The charge is
-  sent on to another payer exactly when it's upheld.
+  sent on to another payer exactly when it's upheld. A line that was read as withdrawn gets no verdict.
+- A correction prices the figure that was sent, at the rates found for the present line's account. If that's
+  the line's amount, the line stays. If not, it's withdrawn, and one line is added for the same account at
+  that price. Voids, credits and finding the latest figure aren't proved, but Postgres checks them.
 - A waybill that gives a ship time is only accepted if that's within the last 180 days, and the check on
   it lets every such time through.
 
 The proofs stop at SQL. They don't say which rows a query finds, or what's saved or replied.
 
 **Checked by Postgres,** in src/database.stet, whichever program writes:
-- A charge has exactly one line that isn't credited, on at most one invoice, and never two lines for one
-  account. Duty lines equal the duty paid, and an invoice adds up and has only its own account's lines.
-- A new line is for the next responsible party, in the role that the waybill gives it. It has that
-  account's contract and authorization as of the ship time, and exactly that contract's price.
+- A charge has exactly one pending or invoiced line, or none if it's void. That's on at most one invoice,
+  and an account never has two lines for a charge, apart from withdrawn ones. A duty charge's newest line
+  equals the latest duty paid, and an invoice adds up and has only its own account's lines.
+- A new line is for the next responsible party, or after a withdrawal for the same one, in the role that
+  the waybill gives it. It has that account's contract and authorization as of the ship time, exactly that
+  contract's price at the latest figure, and the right weight and `replaces`.
 - A new invoice has its account's deadline.
 - A new refusal has its line's account, charge and invoice, and the verdict that the waybill, the line's
-  authorization and the deadline give. A line is credited, in full, exactly when its refusal was upheld,
+  authorization and the deadline give. A line is `credited`, in full, exactly when its refusal was upheld,
   so a sender's never is.
+- A line is `withdrawn` by just one correction, which credits all of it if it was invoiced, and nothing if
+  not. A correction is by staff, is of its charge's present line, and has the figure for its kind of charge.
+  It only leaves that line standing if the price is the same.
 - A refusal or an authorization names a holder of its own account, and an account has one opening contract.
-- No waybill, charge, contract, invoice or refusal is ever changed or deleted. A line can only be invoiced
-  and then credited, and an authorization can only be ended, once.
+- No waybill, charge, contract, invoice, refusal or correction is ever changed or deleted. A line can only
+  be invoiced, and credited or withdrawn but never both, and an authorization can only be ended, once.
 
 Postgres takes the times in a new row or a revocation on trust, so only the service stops backdating.
 It also takes a rate, a weight or a change to an account's days to refuse as given.
@@ -108,13 +139,15 @@ The checks on a *new* row weren't run on those saved before their migrations.
 replies and balances, the staff's list, the limits on input, and who may see and do what. The tests:
 - try to break the database's rules behind the server's back, and search for a request that gets a 500;
 - compare the service with plain models, on 108 kinds of charge, and on generated runs that mix charges,
-  invoices and refusals with new contracts, revocations and missed deadlines;
+  invoices, refusals, corrections and voids with new contracts, revocations and missed deadlines;
 - revoke among generated grants, billing a parcel from before and one from after, and race a revocation
   with a like grant;
 - race callers and two real copies, and inject crashes and lost replies into recording a charge, issuing
-  an invoice and refusing a line;
+  an invoice, refusing a line and correcting a charge;
+- race a correction with a refusal, an invoice, a void and another correction;
 - call every route as another customer, and check that no reply to a charge's later payers depends on who
-  refused it first, or at what rates;
+  refused it first, or at what rates, and that its other payers can't see a correction's reason, or a figure
+  that a later one overtook;
 - revoke a token in the middle of a request to every route, and repeat every write that a holder can make;
 - compare the list of users with who added each and whose token works, on generated runs, and dismiss a
   clerk who is still adding users;
