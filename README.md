@@ -99,7 +99,7 @@ and src/shipments.stet:
 - Duty is priced at exactly what was paid, transport at the base plus each kilogram begun, and handling
   at its service's fee. The rates are those found for the chosen payer, and a refuser's make no difference.
 - That decision is given the item and the parties of the charge and the waybill that were read, and the
-  duty or weight that was found to be the latest.
+  duty or weight of the last correction that was found, or else their own.
 - A refusal is upheld exactly when it's in time, its line isn't marked as the sender's and no
   authorization was found. Any other verdict gives a true reason. So a bill that was made as above never
   releases the sender, and there's always a next payer.
@@ -107,7 +107,7 @@ and src/shipments.stet:
   sent on to another payer exactly when it's upheld. A line that was read as withdrawn gets no verdict.
 - A correction prices the figure that was sent, at the rates found for the present line's account. If that's
   the line's amount, the line stays. If not, it's withdrawn, and one line is added for the same account at
-  that price. Voids, credits and finding the latest figure aren't proved, but Postgres checks them.
+  that price. Voids, credits and finding a charge's corrections aren't proved, but Postgres checks them.
 - A waybill that gives a ship time is only accepted if that's within the last 180 days, and the check on
   it lets every such time through.
 

@@ -54,6 +54,19 @@ pub fn latest_figure(
   charge: Charge,
   shipment: Shipment,
 ) -> Figure {
+  // It's the last correction that was found, or else what the charge and its waybill say.
+  claim if succeeds {
+    any Tx.all<Figure> returned found {
+      if found.last() is some(latest) {
+        result == latest
+      } else if charge.kind == :transport {
+        result.weight_grams == some(shipment.weight_grams)
+      } else {
+        result.duty_paid == charge.duty_paid and result.weight_grams is none
+      }
+    }
+  }
+
   // Asking Postgres for just the last would let it walk the whole table in that order.
   corrected = tx.all<Figure>("""
     select duty_paid, weight_grams from {corrections}
