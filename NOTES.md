@@ -1,11 +1,14 @@
 # Notes
 
 ## Open questions
-None.
+- Who should pay a restored charge that the named account had already refused? The ticket on restoring
+  bills "the account that the waybill names", but if that account's refusal was upheld, SPEC.md and rule 2
+  say that the charge never returns to it. The rule is kept: the charge goes back to the payer that it had
+  when it was voided. In every other case, that's the named account.
 
 ## Rules that must always hold
 1. Nobody is charged twice: a charge is live on only one invoice at a time.
-2. A charge never returns to a party whose refusal of it was upheld.
+2. A charge never returns to a party whose refusal of it was upheld, even if it's voided and restored.
 3. No charge is left without a payer, unless it's void: the sender pays when nobody else does.
 4. Duty is billed at exactly the amount paid, as last corrected, whoever ends up with the bill.
 5. I pay at my own contract's rates, and never at those of whoever refused before me.
@@ -22,6 +25,8 @@ None.
     it's void. No line is credited twice.
 12. A correction never changes who pays, and neither it nor a void touches an earlier payer's line or credit.
 13. I'm never shown a correction that was made to another customer's line.
+14. However often a charge is voided and restored, it stands billed exactly once, or not at all while it's void.
+15. Restoring a charge never changes an invoice that has been issued, or takes back a credit.
 
 ## Other rules
 - A charge goes first to the account that the waybill names for its kind, then to the receiver, then
@@ -31,13 +36,13 @@ None.
 - The sender can refuse a line, and that goes in the trail, but it's never upheld.
 - The service gives each refusal its verdict at once. Staff can't overrule it.
 - The deadline for refusing is 30 days after the invoice is issued, unless the account was opened
-  with another number. A rebilled or corrected line gets the deadline of its new invoice, even if the
-  old one was missed.
+  with another number. A rebilled, corrected or restored line gets the deadline of its new invoice, even
+  if the old one was missed.
 - The contract and the authorizations that count are those in force when the parcel was shipped,
-  however much later it's billed, rebilled or corrected.
+  however much later it's billed, rebilled, corrected or restored.
 - A charge is still looking for a payer if it's on no invoice, or has been rebilled to someone who
   could still refuse it. A void one never is. Withdrawing a line doesn't release its account, or make
-  the charge `rebilled`.
+  the charge `rebilled`. One that was `rebilled` before it was voided still is once it's restored.
 - Grants are alike if they have the same account, kind and `sender_id`, whichever holder made them. One
   for any sender isn't like one for a named sender. Revoking ends all that are alike at one moment.
 - Revoking a grant that has already ended gets 204 and changes nothing, even if a like one stands. So a
@@ -45,7 +50,7 @@ None.
 - A contract can't be backdated. Of two that start at the same moment, the one added later counts.
   An account's opening contract also covers parcels that were shipped before it was opened.
 - A line is priced once. A contract, grant or revocation that's still being saved at that moment
-  doesn't count for it, but does for the line that a correction adds.
+  doesn't count for it, but does for the line that a correction or a restore adds.
 - A waybill is never corrected. A new weight is the transport charge's alone, so the parcel's duty and
   handling lines show the declared one.
 - A correction with the wrong figure for its charge gets 400 even if the charge is void, and `void` comes
