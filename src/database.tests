@@ -451,6 +451,7 @@ data NewCorrection {
   invoice_id: Int? = 1,
   credit: Money = 3.00,
   void: Bool = true,
+  restored: Bool = false,
   duty_paid: Money? = none,
   weight_grams: Int? = none,
   withdrew: Bool = true,
@@ -461,10 +462,10 @@ fn NewCorrection.insert(self) -> Sql {
   """
     insert into correction (
       charge_id, line_id, account_id, invoice_id, credit, void, duty_paid, weight_grams, withdrew,
-      corrected_by, corrected_at, reason)
+      restored, corrected_by, corrected_at, reason)
     values (
       {@charge_id}, {@line_id}, {@account_id}, {@invoice_id}, {@credit}, {@void}, {@duty_paid},
-      {@weight_grams}, {@withdrew}, {@corrected_by}, now(), 'Wrong')
+      {@weight_grams}, {@withdrew}, {@restored}, {@corrected_by}, now(), 'Wrong')
     """
 }
 
@@ -635,6 +636,96 @@ test "a correction is still checked and saved after the table of lines has been 
     }
 
     expect scene.corrections(scene.staff()) == [1, 2]
+  })
+}
+
+// ## Restores
+
+// This is for Cy's charge 1, and names the line that's added with it.
+fn restore_with(line_id: Int) -> NewCorrection {
+  NewCorrection {
+    line_id,
+    invoice_id: none,
+    credit: 0,
+    void: false,
+    restored: true,
+    withdrew: false,
+  }
+}
+
+fn NewLine.insert(self, id: Int) -> Sql {
+  """
+    insert into line (
+      id, charge_id, account_id, role, contract_id, amount, is_rebill, status, priced_grams, replaces)
+    values (
+      {id}, 1, {@account_id}, {@role}, {@contract_id}, {@amount}, {@is_rebill}, 'pending',
+      {@priced_grams}, {@replaces})
+    """
+}
+
+fn NewLine.restore(self, id: Int, correction: NewCorrection) -> Sql {
+  "with added as ({@insert(id)}) {correction.insert()}"
+}
+
+test "only a void charge is restored, once, with one new line and no credit" {
+  with_server(() => {
+    (ann, _, cy, _) = open_accounts()
+    id = charge(ship(ann, named: cy), scene.dry_ice)
+    _ = issue(cy)
+    expect refusal_of(restore_with(1).insert()).contains("charge_has_payer_unless_void")
+    _ = scene.void(id)
+
+    (line, good) = (NewLine { ..dry_ice_line(cy, "third_party"), replaces: 1 }, restore_with(2))
+    expect_each_breaks([
+      ("charge_has_payer_unless_void", line.insert(2)),
+      ("correction_matches_line", restore_with(1).insert()),
+      ("correction_matches_line", line.restore(2, restore_with(1))),
+      ("correction_matches_line", line.restore(2, NewCorrection { ..good, account_id: ann.id })),
+      ("restore_withdraws_nothing", line.restore(2, NewCorrection { ..good, void: true })),
+      ("restore_withdraws_nothing", line.restore(2, NewCorrection { ..good, withdrew: true })),
+      ("credits_only_what_it_withdrew", line.restore(2, NewCorrection { ..good, credit: -3.00 })),
+      ("credits_only_what_it_withdrew", line.restore(2, NewCorrection { ..good, invoice_id: 1 })),
+      ("one_figure_or_void", line.restore(2, NewCorrection { ..good, weight_grams: 1 })),
+      ("corrected_by_staff", line.restore(2, NewCorrection { ..good, corrected_by: 2 })),
+      ("replaces_last_invoiced", NewLine { ..line, replaces: none }.restore(2, good)),
+    ])
+
+    scene.execute(line.restore(2, good))
+    expect_each_breaks([
+      ("charge_has_payer_unless_void", good.insert()),
+      ("live_once", line.restore(3, restore_with(3))),
+    ])
+  })
+}
+
+test "a restored line is at the latest figure, and never a released account's" {
+  is_duty = each(false, true)
+  with_server(() => {
+    (ann, _, cy, _) = open_accounts()
+    id = charge(ship(ann, named: cy), if is_duty { scene.duty } else { scene.transport })
+    _ = (issue(cy), refuse(cy, id))
+    _ = if is_duty { scene.correct_duty(id, 13.00) } else { scene.reweigh(id, 2001) }
+    _ = scene.void(id)
+
+    restore = NewCorrection { ..restore_with(4), account_id: ann.id }
+    line = NewLine {
+      ..dry_ice_line(ann, "sender", is_rebill: true),
+      amount: 13.00,
+      priced_grams: if is_duty { 1500 } else { 2001 },
+    }
+
+    uncorrected = NewLine { ..line, amount: if is_duty { 17.43 } else { 12.00 } }
+    to_named = NewLine { ..line, account_id: cy.id, role: "third_party", contract_id: cy.id }
+    expect_each_breaks([
+      (
+        if is_duty { "duty_passes_through" } else { "priced_by_contract_in_force" },
+        uncorrected.restore(4, restore),
+      ),
+      ("never_returns", to_named.restore(4, restore_with(4))),
+      ("payer_is_next_in_turn", NewLine { ..line, is_rebill: false }.restore(4, restore)),
+    ])
+
+    scene.execute(line.restore(4, restore))
   })
 }
 
