@@ -70,7 +70,7 @@ pub fn latest_figure(
   // Asking Postgres for just the last would let it walk the whole table in that order.
   corrected = tx.all<Figure>("""
     select duty_paid, weight_grams from {corrections}
-    where charge_id = {charge.id} and not void order by id
+    where charge_id = {charge.id} and not (void or restored) order by id
     """)
   corrected.last() else charge.first_figure(shipment)
 }
@@ -81,7 +81,7 @@ pub type LineStatus = pending | invoiced | credited | withdrawn
 pub LineStatus is Json
 pub LineStatus is Row
 
-// A charge gets a line each time that it's billed to an account, or at a new price.
+// A charge gets a line each time that it's billed to an account, repriced or restored.
 pub data Line is Row {
   id: Int,
   charge_id: ChargeId,
@@ -131,12 +131,13 @@ pub fn trails(staff: Staff, edit tx: Tx, charges: [Charge]) -> List<Trail> {
     shipment = parcels.first_where(parcel => parcel.id == charge.shipment_id)
       else panic("a foreign key gives each charge a shipment")
     own = corrections.filter(correction => correction.charge_id == charge.id)
-    figure = own.last_where(correction => not correction.void)?.figure.value
-      else charge.first_figure(shipment)
+    figure = own.last_where(
+      correction => not (correction.void or correction.restored)
+    )?.figure.value else charge.first_figure(shipment)
     Trail {
       charge: format.Flat(Charge { ..charge, duty_paid: figure.duty_paid }),
       weight_grams: figure.weight_grams,
-      void: own.any(correction => correction.void),
+      void: own.count(correction => correction.void) > own.count(correction => correction.restored),
       shipment,
       lines: lines.filter(line => line.charge_id == charge.id),
       refusals: refusals.filter(refusal => refusal.charge_id == charge.id),

@@ -1,4 +1,4 @@
-// Staff put a charge right, or cancel it. Every correction is kept, and so is every line.
+// Staff put a charge right, cancel it or bring it back. Every correction and line is kept.
 import error
 import format
 import json { Json }
@@ -17,15 +17,17 @@ import ./shipments { Shipment }
 pub fn add_routes(edit router: http.Router<Text>) {
   router.change("POST /charges/:id/corrections", correct_charge)
   router.change("POST /charges/:id/void", void_charge)
+  router.change("POST /charges/:id/restore", restore_charge)
   router.query("GET /corrections", list_corrections)
 }
 
-// `line_id` and `account_id` are those of the line that was present.
+// `line_id` and `account_id` are those of the line that was present, or that a restore added.
 pub data Correction is Json, Row {
   id: CorrectionId,
   charge_id: ChargeId,
   reason: Text,
   void: Bool,
+  restored: Bool = false,
   figure: format.Flat<Figure>,
   corrected_at: Moment,
   corrected_by: Int,
@@ -47,7 +49,7 @@ fn correct_charge(staff: Staff, edit tx: Tx, id: ChargeId, new: NewCorrection) -
   // The figure that was sent prices the present line, and the record says what became of that line.
   claim if succeeds { record returned _ }
   claim before record(_, _, recorded, _, saved, was_withdrawn) {
-    saved is some(given)
+    saved is :figure(given)
       and given == Figure { duty_paid: new.duty_paid, weight_grams: new.weight_grams }
       and (any present_line returned present { recorded == present })
       and any ledger.reprice(_, repriced, _, _, priced_by) returned outcome {
@@ -70,31 +72,51 @@ fn correct_charge(staff: Staff, edit tx: Tx, id: ChargeId, new: NewCorrection) -
   }
 
   withdrew = ledger.reprice(edit tx, line, charge, shipment, figure)
-  record(staff, edit tx, line, new.reason, figure, withdrew)
+  record(staff, edit tx, line, new.reason, :figure(figure), withdrew)
   Created(charges.trails(staff, edit tx, [charge])[0])
 }
 
-data NewVoid is Json { reason: Reason }
+data JustReason is Json { reason: Reason }
 
-fn void_charge(staff: Staff, edit tx: Tx, id: ChargeId, new: NewVoid) -> Created<Trail> {
+fn void_charge(staff: Staff, edit tx: Tx, id: ChargeId, new: JustReason) -> Created<Trail> {
   charge = error.found(tx.find<Charge>(access.charges(staff), id))
   line = present_line(staff, edit tx, id)
   ledger.withdraw(edit tx, line)
-  record(staff, edit tx, line, new.reason, figure: none, withdrew: true)
+  record(staff, edit tx, line, new.reason, change: :void, withdrew: true)
   Created(charges.trails(staff, edit tx, [charge])[0])
 }
 
-// Saves the correction, and with it any credit. One with no figure is a void.
-fn record(staff: Staff, edit tx: Tx, line: Line, reason: Str, figure: Figure?, withdrew: Bool) {
+fn restore_charge(staff: Staff, edit tx: Tx, id: ChargeId, new: JustReason) -> Created<Trail> {
+  charge = error.found(tx.find<Charge>(access.charges(staff), id))
+
+  // A correction follows the line that it withdraws with another, and only a void doesn't.
+  lines = tx.all<Line>("select * from {access.lines(staff)} where charge_id = {id} order by id")
+  last = lines.last() else panic("a charge is recorded with its first line")
+  if last.status != :withdrawn {
+    fail error.conflict("that charge isn't void", code: "not_void")
+  }
+
+  ledger.reinstate(edit tx, last, charge)
+  added = present_line(staff, edit tx, id)
+  record(staff, edit tx, added, new.reason, change: :restore, withdrew: false)
+  Created(charges.trails(staff, edit tx, [charge])[0])
+}
+
+type Change = figure(Figure) | void | restore
+
+// Saves the correction, and with it any credit.
+fn record(staff: Staff, edit tx: Tx, line: Line, reason: Str, change: Change, withdrew: Bool) {
+  figure = if change is :figure(given) { given } else { Figure {} }
   invoice_id = if withdrew { line.invoice_id } else { none }
   credit: Money = if invoice_id is none { 0 } else { line.amount }
   tx.execute("""
     insert into {access.corrections(staff)} (
-      charge_id, reason, void, duty_paid, weight_grams, corrected_at, corrected_by,
+      charge_id, reason, void, restored, duty_paid, weight_grams, corrected_at, corrected_by,
       line_id, account_id, withdrew, credit, invoice_id)
     values (
-      {line.charge_id}, {reason}, {figure is none}, {figure?.duty_paid}, {figure?.weight_grams},
-      {Clock.now()}, {staff.user_id}, {line.id}, {line.account_id}, {withdrew}, {credit}, {invoice_id})
+      {line.charge_id}, {reason}, {change is :void}, {change is :restore},
+      {figure.duty_paid}, {figure.weight_grams}, {Clock.now()}, {staff.user_id},
+      {line.id}, {line.account_id}, {withdrew}, {credit}, {invoice_id})
     """)
 }
 

@@ -1,8 +1,8 @@
 import keys { KeyChecks }
 import server/scenarios { Reply, day }
 import ./scene {
-  Customer, acme_and_cobalt, charge, correct_duty, history, issue, refuse, reweigh, ship, skip,
-  staff, void, with_server,
+  Customer, acme_and_cobalt, charge, correct_duty, history, issue, refuse, restore, reweigh, ship,
+  skip, staff, void, with_server,
 }
 
 with scenarios
@@ -220,8 +220,8 @@ test "a void at any age credits the present payer, and leaves an earlier one alo
     at = trail.json_at("corrections.0.corrected_at")
     expect began <= json.decode<Moment>(at) <= Clock.now()
     expect trail.json_at("corrections").replace(at, "0")
-      == `[{"id":1,"charge_id":1,"reason":"Never happened","void":true,"corrected_at":0,`
-        + `"corrected_by":1,"line_id":2,"account_id":1,"credit":26.00,"invoice_id":2}]`
+      == `[{"id":1,"charge_id":1,"reason":"Never happened","void":true,"restored":false,`
+        + `"corrected_at":0,"corrected_by":1,"line_id":2,"account_id":1,"credit":26.00,"invoice_id":2}]`
 
     expect history(id)
       == ["{cobalt.id} third_party 18.00 credited", "{acme.id} sender 26.00 withdrawn"]
@@ -246,6 +246,160 @@ test "only staff can void a charge, and only with a reason" {
       body = json.object().put("reason", "x".repeat(size)).finish()
       expect staff().post(path, body).status() == status
     }
+  })
+}
+
+// ## Restoring
+
+test "a restored charge is billed on a new line, and the old invoice keeps its credit" {
+  with_server(() => {
+    (acme, cobalt) = acme_and_cobalt()
+    id = charge(parcel(acme, named: cobalt))
+    _ = (issue(cobalt), void(id))
+    before = (cobalt.holder.get("/invoices/1").body, lines_of(cobalt, 1).body)
+
+    trail = restore(id)
+    expect trail.status() == 201 and trail.body == staff().get("/charges/{id}").body
+    expect trail.json_at("void") == "false"
+    expect sums(cobalt, 1) == ["18.00", "18.00", "0.00"]
+    expect (cobalt.holder.get("/invoices/1").body, lines_of(cobalt, 1).body) == before
+    expect history(id)
+      == ["{cobalt.id} third_party 18.00 withdrawn", "{cobalt.id} third_party 18.00 pending"]
+
+    next = lines_of(cobalt, issue(cobalt).int_at("id"))
+    expect next.int_at("items.size") == 1 and next.json_at("items.0.amount") == "18.00"
+    expect (next.int_at("items.0.id"), next.int_at("items.0.replaces")) == (2, 1)
+
+    listed = staff().get("/corrections")
+    expect listed.json_at("items") == trail.json_at("corrections")
+    expect ["void", "restored", "credit"].map(name => listed.json_at("items.0.{name}"))
+      == ["true", "false", "18.00"]
+    expect listed.json_at("items.1").replace(listed.json_at("items.1.corrected_at"), "0")
+      == `{"id":2,"charge_id":1,"reason":"Wrong charge","void":false,"restored":true,`
+        + `"corrected_at":0,"corrected_by":1,"line_id":2,"account_id":2,"credit":0.00}`
+    expect scene.corrections(staff()) == [1, 2] and scene.corrections(cobalt.holder) == [1]
+  })
+}
+
+test "restored duty is at its latest figure, and can be corrected again" {
+  with_server(() => {
+    (acme, cobalt) = acme_and_cobalt()
+    id = charge(parcel(acme, named: cobalt), scene.duty.replace("17.43", "1743.00"))
+    _ = (correct_duty(id, 17.43), void(id))
+
+    trail = restore(id)
+    expect trail.json_at("duty_paid") == "17.43" and not trail.contains("replaces")
+    expect history(id)[2..] == ["{cobalt.id} third_party 17.43 pending"]
+    expect scene.seeking_payer("rebilled=false") == [id]
+
+    expect conflict(correct_duty(id, 17.43)) == "unchanged"
+    expect correct_duty(id, 20.00).status() == 201
+    expect history(id).filter(line => not line.ends_with("withdrawn"))
+      == ["{cobalt.id} third_party 20.00 pending"]
+  })
+}
+
+test "restored transport is at its latest weight, under the contract that it was shipped by" {
+  with_server(() => {
+    (acme, cobalt) = acme_and_cobalt()
+    id = charge(parcel(acme, named: cobalt))
+    _ = (reweigh(id, 4200), void(id), scene.change_rates(cobalt, 50))
+    expect restore(id).int_at("weight_grams") == 4200
+
+    lines = lines_of(cobalt, issue(cobalt).int_at("id"))
+    expect lines.int_at("items.size") == 1 and lines.json_at("items.0.amount") == "22.00"
+    expect lines.int_at("items.0.description.weight_grams") == 4200
+
+    // The next payer's line is at that weight too.
+    _ = refuse(cobalt, id)
+    expect history(id)[3..] == ["{acme.id} sender 30.00 pending"]
+  })
+}
+
+test "a charge that's restored at any age can be refused by its new invoice's deadline" {
+  with_server(() => {
+    (acme, cobalt) = acme_and_cobalt()
+    id = charge(parcel(acme, named: cobalt))
+    _ = (issue(cobalt), void(id))
+    skip(day * 400)
+
+    expect restore(id).status() == 201
+    expect conflict(refuse_line(cobalt, 1)) == "withdrawn"
+    expect issue(cobalt).json_at("total") == "18.00"
+    expect refuse(cobalt, id).text_at("verdict") == "upheld"
+    for invoice_id in [1, 2] {
+      expect sums(cobalt, invoice_id) == ["18.00", "18.00", "0.00"]
+    }
+
+    expect history(id)[2..] == ["{acme.id} sender 26.00 pending"]
+  })
+}
+
+test "a charge that's voided and restored again and again is billed once" {
+  with_server(() => {
+    (acme, _) = acme_and_cobalt()
+    id = charge(parcel(acme, named: acme), scene.dry_ice.replace("dry_ice", "saturday_delivery"))
+    for _ in 0..2 {
+      _ = issue(acme)
+      expect void(id).json_at("void") == "true" and restore(id).json_at("void") == "false"
+    }
+
+    for invoice_id in [1, 2] { expect sums(acme, invoice_id) == ["16.00", "16.00", "0.00"] }
+    expect history(id)
+      == ["withdrawn", "withdrawn", "pending"].map(status => "{acme.id} sender 16.00 {status}")
+    (trail, invoiced) = (staff().get("/charges/{id}"), lines_of(acme, 2).int_at("items.0.id"))
+    expect trail.int_at("lines.2.replaces") == invoiced and trail.int_at("corrections.size") == 4
+
+    // A line that never reached an invoice isn't the one that's replaced.
+    _ = void(id)
+    expect restore(id).int_at("lines.3.replaces") == invoiced
+  })
+}
+
+test "a restored charge doesn't return to an account whose refusal was upheld" {
+  receiver_refuses = each(false, true)
+  with_server(() => {
+    (acme, cobalt) = acme_and_cobalt()
+    delta = scene.open_account("Delta")
+    id = charge(ship(acme, named: cobalt, receiver_id: delta.id), scene.duty)
+    _ = (issue(cobalt), refuse(cobalt, id))
+    if receiver_refuses { _ = (issue(delta), refuse(delta, id)) }
+    (payer, role) = if receiver_refuses { (acme, "sender") } else { (delta, "receiver") }
+    _ = (issue(payer), void(id))
+    before = history(id)
+
+    trail = restore(id)
+    expect history(id) == before + ["{payer.id} {role} 17.43 pending"]
+    expect trail.int_at("lines.{before.size}.replaces") == before.size
+    expect trail.int_at("corrections.1.account_id") == payer.id
+    expect scene.seeking_payer("rebilled=true") == [id]
+    expect conflict(issue(cobalt)) == "nothing_to_invoice" and scene.balance(cobalt) == 0
+  })
+}
+
+test "a restore that's refused changes nothing" {
+  with_server(() => {
+    (acme, cobalt) = acme_and_cobalt()
+    shipped = parcel(acme, named: cobalt)
+    (restored, voided) = (charge(shipped), charge(shipped, scene.dry_ice))
+    corrected = charge(shipped, scene.duty)
+    untouched = charge(shipped, scene.duty.replace("E1", "E2"))
+    _ = (issue(cobalt), void(restored), restore(restored), void(voided))
+    _ = correct_duty(corrected, 5.00)
+    before = staff().get("/shipments/{shipped}/charges").body
+
+    for id in [untouched, corrected, restored] { expect conflict(restore(id)) == "not_void" }
+    (path, good) = ("/charges/{voided}/restore", `{"reason":"No"}`)
+    for body in [`{}`, `{"reason":""}`, `{"reason":"No","weight_grams":1}`] {
+      expect staff().post(path, body).status() == 400
+    }
+
+    expect staff().post(path, good.replace("No", "x".repeat(2001))).status() == 400
+    expect cobalt.holder.post(path, good).status() == 403
+    expect restore(99).status() == 404
+    expect conflict(scene.post_charge(shipped, scene.transport)) == "duplicate_charge"
+    expect staff().get("/shipments/{shipped}/charges").body == before
+    expect staff().post(path, good.replace("No", "x".repeat(2000))).status() == 201
   })
 }
 

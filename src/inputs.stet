@@ -20,7 +20,7 @@ fn is_legible(name: Str) -> Bool {
     and not chars.any(char => Int(char) is 0..=0x1f | 0x7f..=0x9f)
 }
 
-// Why a line is refused, or a charge is corrected.
+// Why a line is refused, or a charge is corrected, voided or restored.
 pub type Reason = Text where 1 <= it.char_count() <= 2000
 
 // A tracking number or a customs entry. Each has one spelling, so that a unique key stops a repeat.

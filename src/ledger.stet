@@ -113,11 +113,30 @@ pub fn reprice(
   amount = pricing.price(charge.item(figure), weight, payer.rates)
   if amount == line.amount { return false }
 
-  replaces = if line.invoice_id is none { line.replaces } else { some(line.id) }
   withdraw(edit tx, line)
   bill = Bill { payer, role: line.role, amount }
-  add_line(edit tx, charge.id, bill, weight, line.is_rebill, replaces)
+  add_line(edit tx, charge.id, bill, weight, line.is_rebill, last_invoiced(line))
   true
+}
+
+// Bills a void charge again at its latest figure. `line` is the one that the void withdrew.
+pub fn reinstate(edit tx: Tx, line: Line, charge: Charge) {
+  books = access.books()
+  shipment = row.required(tx.find<Shipment>(books.shipments(), charge.shipment_id))
+  figure = charges.latest_figure(edit tx, books.corrections(), charge, shipment)
+
+  // This is the account that the waybill names, unless its refusal was upheld. A restore mustn't
+  // undo that.
+  payer = party(edit tx, shipment, charge.kind, line.account_id)
+  weight = figure.weight_grams else shipment.weight_grams
+  amount = pricing.price(charge.item(figure), weight, payer.rates)
+  bill = Bill { payer, role: line.role, amount }
+  add_line(edit tx, charge.id, bill, weight, line.is_rebill, last_invoiced(line))
+}
+
+// What the account's next line for this charge `replaces`.
+fn last_invoiced(line: Line) -> Int? {
+  if line.invoice_id is none { line.replaces } else { some(line.id) }
 }
 
 pub fn withdraw(edit tx: Tx, line: Line) {

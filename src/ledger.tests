@@ -246,6 +246,23 @@ test "a correction doesn't move a charge to a receiver whose grant was saved aft
   })
 }
 
+// ## Restores among other writes
+
+test "of two clerks who restore a charge at once, one is told that it isn't void" {
+  set_time_limit(5m)
+  with_server(() => {
+    (acme, cobalt) = scene.acme_and_cobalt()
+    id = charge(ship(acme, named: cobalt, grams: 2500))
+    _ = scene.void(id)
+
+    replies = simulate(only: [], () => tasks.map_index(2, _ => scene.restore(id)))
+    expect replies.map(reply => reply.status()).sorted() == [201, 409]
+    expect replies.all(reply => reply.status() == 201 or reply.text_at("code") == "not_void")
+    expect scene.corrections(staff()) == [1, 2]
+    expect history(id)[1..] == ["{cobalt.id} third_party 18.00 pending"]
+  })
+}
+
 // ## What billing costs
 // A statement takes no time in a scene, so these count rows.
 

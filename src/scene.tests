@@ -162,6 +162,10 @@ pub fn void(charge_id: Int) -> Reply {
   staff().post("/charges/{charge_id}/void", `{"reason":"Never happened"}`)
 }
 
+pub fn restore(charge_id: Int) -> Reply {
+  staff().post("/charges/{charge_id}/restore", `{"reason":"Wrong charge"}`)
+}
+
 // Returns what the customer owes on all of its invoices.
 pub fn balance(customer: Customer) -> Money {
   listed = customer.holder.get("/invoices")
