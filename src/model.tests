@@ -39,7 +39,7 @@ data Line {
   is_withdrawn: Bool = false,
 }
 
-type Change = duty(Money) | weight(Int) | void
+type Change = duty(Money) | weight(Int) | void | restore
 
 // `invoice` is the one that it withdrew its line from, if any.
 data Correction { charge: Charge, change: Change, line: Int, invoice: Int? }
@@ -69,7 +69,7 @@ fn Model.changes(self, charge: Charge) -> List<Change> {
   @corrections.filter(made => made.charge == charge).map(made => made.change)
 }
 
-fn Model.is_void(self, charge: Charge) -> Bool { @changes(charge).has(:void) }
+fn Model.is_void(self, charge: Charge) -> Bool { @changes(charge).last() is some(:void) }
 
 fn Model.latest_grams(self, charge: Charge) -> Int {
   var grams = @parcels[charge.parcel].waybill.grams
@@ -298,6 +298,7 @@ fn Model.correct(edit self, charge: Charge, change: Change) {
     :weight(grams) =>
       (scene.reweigh(charge.id, grams), charge.item is :transport, @latest_grams(charge) == grams)
     :void => (scene.void(charge.id), true, false)
+    :restore => return @restore(charge)
   }
 
   if not suits {
@@ -321,6 +322,19 @@ fn Model.correct(edit self, charge: Charge, change: Change) {
   expect scene.history(charge.id) == @history(charge)
 }
 
+fn Model.restore(edit self, charge: Charge) {
+  reply = scene.restore(charge.id)
+  if @is_void(charge) {
+    expect reply.status() == 201
+    @corrections.push(Correction { charge, change: :restore, line: @lines.size, invoice: none })
+    @bill_payer(charge)
+  } else {
+    expect reply.text_at("code") == "not_void"
+  }
+
+  expect scene.history(charge.id) == @history(charge)
+}
+
 // Skips to this long after the next deadline for refusing a line.
 fn Model.skip_to_deadline(self, offset: Duration) {
   now = Clock.now()
@@ -335,6 +349,7 @@ data ShownLine is Json { id: Int, replaces: Int?, description: ShownDescription 
 data ShownCorrection is Json {
   charge_id: Int,
   void: Bool,
+  restored: Bool,
   duty_paid: Money?,
   weight_grams: Int?,
   line_id: Int,
@@ -366,6 +381,7 @@ fn Model.shown_correction(self, made: Correction) -> ShownCorrection {
   ShownCorrection {
     charge_id: made.charge.id,
     void: made.change is :void,
+    restored: made.change is :restore,
     duty_paid: if made.change is :duty(paid) { some(paid) } else { none },
     weight_grams: if made.change is :weight(grams) { some(grams) } else { none },
     line_id: made.line + 1,
@@ -433,6 +449,8 @@ table Step         | weight: Int {
   refuse_open_line | 7
   refuse_any_line  | 1
   correct          | 7
+  void             | 3
+  restore          | 3
   change_anyhow    | 2
   skip_day         | 1
   skip_to_deadline | 2
@@ -498,8 +516,14 @@ fn Model.take_step(edit self, customers: [Customer], step: Step) {
         if charge.item is :transport { :weight(any_grams()) } else { :duty(any_duty()) },
       )
     }
+    // Drawing a line favors the charges that have been rebilled, corrected or restored.
+    :void => if not @lines.is_empty() { @correct(sim.one_of(@lines).charge, :void) }
+    :restore => {
+      voided = @charges.filter(charge => @is_void(charge))
+      if not voided.is_empty() { @restore(sim.one_of(voided)) }
+    }
     :change_anyhow => if not @charges.is_empty() {
-      changes: List<Change> = [:void, :void, :weight(any_grams()), :duty(any_duty())]
+      changes: List<Change> = [:void, :restore, :weight(any_grams()), :duty(any_duty())]
       @correct(sim.one_of(@charges), sim.one_of(changes))
     }
     :skip_day => scene.skip(day)
@@ -513,7 +537,7 @@ test "the service agrees with the model, whatever is done in whatever order" (_s
     customers = Who.all.map(who => open_account(who.name, who.opening_base, who.refusal_days))
     steps = Step.all.flat_map(step => List.filled(step.weight, step))
     var model = Model {}
-    for _ in 0..150 {
+    for _ in 0..170 {
       model.take_step(customers, sim.one_of(steps))
       seeking = model.charges.filter(charge => model.is_seeking_payer(charge, Clock.now()))
       expect scene.seeking_payer() == seeking.map(charge => charge.id)
