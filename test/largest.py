@@ -1,6 +1,6 @@
 #!/usr/bin/env python3
-"""Bills more than a full invoice of the largest charges, and refuses, corrects and voids some with
-the longest reason."""
+"""Bills more than a full invoice of the largest charges, and refuses, corrects, voids and restores
+some with the longest reason."""
 import os
 import subprocess
 
@@ -71,3 +71,11 @@ with running(copies=1):
 
     call("POST", f"/charges/{voided}/void", reason)
     assert call("GET", f"/invoices/{invoice['id']}", token=token)["credited"] == 3 * HIGHEST_TRANSPORT
+
+    for _ in range(25):
+        call("POST", f"/charges/{corrected}/void", reason)
+        trail = call("POST", f"/charges/{corrected}/restore", reason)
+    assert len(trail["corrections"]) == 200
+    call("POST", f"/charges/{voided}/restore", reason)
+    assert call("GET", f"/invoices/{invoice['id']}", token=token)["credited"] == 3 * HIGHEST_TRANSPORT
+    assert call("POST", f"/accounts/{payer}/invoices")["total"] == 2 * HIGHEST_TRANSPORT

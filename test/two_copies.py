@@ -1,5 +1,6 @@
 #!/usr/bin/env python3
-"""Two copies share a database, and every invoice, refusal, correction and void is sent to both at once."""
+"""Two copies share a database, and every invoice, refusal, correction, void and restore is sent to both
+at once."""
 from decimal import Decimal
 
 from service import all_pages, at_once, call, open_account, running, send
@@ -15,12 +16,13 @@ def add_parcel(number):
         call("POST", f"/shipments/{parcel['id']}/charges", charge, copy=number % 2)
 
 
-def post_to_both(paths, body=None, **options):
-    """Returns the reply of the one copy that acted on each path."""
+def post_to_both(paths, code, body=None, **options):
+    """Returns the reply of the one copy that acted on each path. The other has to give `code`."""
     requests = [(path, copy) for path in paths for copy in (0, 1)]
     replies = at_once(lambda sent: send("POST", sent[0], body, copy=sent[1], **options), requests)
     for pair in zip(replies[::2], replies[1::2]):
         assert sorted(status for status, _ in pair) == [201, 409], pair
+        assert [reply["code"] for status, reply in pair if status == 409] == [code], pair
     return [reply for status, reply in replies if status == 201]
 
 
@@ -40,10 +42,10 @@ with running(copies=2):
         (bo, bo_token, ["upheld"] * PARCELS),
         (ann, ann_token, ["last_resort"] * 2 * PARCELS),
     ]:
-        [invoice] = post_to_both([f"/accounts/{account}/invoices"])
+        [invoice] = post_to_both([f"/accounts/{account}/invoices"], "nothing_to_invoice")
         lines = all_pages(f"/invoices/{invoice['id']}/lines", token=token)
         paths = [f"/lines/{line['id']}/refusal" for line in lines]
-        refusals = post_to_both(paths, {"reason": "Not ours"}, token=token)
+        refusals = post_to_both(paths, "already_refused", {"reason": "Not ours"}, token=token)
         assert [refusal["verdict"] for refusal in refusals] == verdicts
 
     assert balance(cy_token) == balance(bo_token) == 0
@@ -51,9 +53,15 @@ with running(copies=2):
     assert all_pages("/charges/seeking-payer") == []
 
     charges = [line["charge_id"] for line in lines if line["description"]["kind"] == "duty"]
-    post_to_both([f"/charges/{id}/corrections" for id in charges], {"reason": "Refund", "duty_paid": 5})
-    post_to_both([f"/accounts/{ann}/invoices"])
+    post_to_both(
+        [f"/charges/{id}/corrections" for id in charges], "unchanged", {"reason": "Refund", "duty_paid": 5})
+    post_to_both([f"/accounts/{ann}/invoices"], "nothing_to_invoice")
     assert balance(ann_token) == PARCELS * 25
 
-    post_to_both([f"/charges/{id}/void" for id in charges], {"reason": "Full refund"})
+    post_to_both([f"/charges/{id}/void" for id in charges], "void", {"reason": "Full refund"})
     assert balance(ann_token) == PARCELS * 20
+
+    post_to_both([f"/charges/{id}/restore" for id in charges], "not_void", {"reason": "No refund"})
+    assert balance(ann_token) == PARCELS * 20
+    post_to_both([f"/accounts/{ann}/invoices"], "nothing_to_invoice")
+    assert balance(ann_token) == PARCELS * 25
