@@ -144,13 +144,16 @@ pub fn withdraw(edit tx: Tx, line: Line) {
 }
 
 fn add_line(edit tx: Tx, id: ChargeId, bill: Bill, weight: Grams, is_rebill: Bool, replaces: Int?) {
-  tx.execute("""
+  // If another transaction has just added the charge's line, `on conflict` has this one run again.
+  // Without it, that would depend on which index Postgres had chosen for their reads.
+  tx.must_change("""
     insert into {access.books().lines()} (
       charge_id, account_id, role, contract_id, authorization_id, amount, priced_grams,
       is_rebill, replaces, status)
     values (
       {id}, {bill.payer.account_id}, {bill.role}, {bill.payer.contract_id},
       {bill.payer.authorization_id}, {bill.amount}, {weight}, {is_rebill}, {replaces}, 'pending')
+    on conflict do nothing
     """)
 }
 

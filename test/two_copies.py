@@ -1,6 +1,8 @@
 #!/usr/bin/env python3
 """Two copies share a database, and every invoice, refusal, correction, void and restore is sent to both
 at once."""
+import os
+import subprocess
 from decimal import Decimal
 
 from service import all_pages, at_once, call, open_account, running, send
@@ -61,6 +63,10 @@ with running(copies=2):
     post_to_both([f"/charges/{id}/void" for id in charges], "void", {"reason": "Full refund"})
     assert balance(ann_token) == PARCELS * 20
 
+    # The loser's reply mustn't depend on the index that Postgres reads by. Of two alike, it takes the newer.
+    subprocess.run(["psql", os.environ["DATABASE_URL"], "--quiet", "--command",
+                    "create unique index on line (charge_id) where status in ('pending', 'invoiced')"],
+                   check=True)
     post_to_both([f"/charges/{id}/restore" for id in charges], "not_void", {"reason": "No refund"})
     assert balance(ann_token) == PARCELS * 20
     post_to_both([f"/accounts/{ann}/invoices"], "nothing_to_invoice")
