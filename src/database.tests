@@ -777,3 +777,29 @@ test "after an upgrade, an older line shows its waybill's weight, and can be cor
     }
   })
 }
+
+const steps_before_restores = 56
+
+// Cy's duty of 5.00 was invoiced, and then voided.
+const older_void: Sql = """
+  with account as (insert into account (name, refusal_days) values ('Ann', 30), ('Cy', 30))
+  insert into contract values
+    (default, 1, null, 9, 9, 9, 1, 9, 9), (default, 2, null, 9, 9, 9, 2, 9, 9);
+  insert into shipment values (default, 'T0', 1, null, 1, 2, 1, 1500, now());
+  with charged as (insert into charge values (default, 1, 'duty', 5.00, 'E1', null)),
+  issued as (insert into invoice values (default, 2, now(), now() + interval '720 hours', 5.00))
+  insert into line (charge_id, account_id, role, contract_id, amount, is_rebill, status, invoice_id)
+  values (1, 2, 'third_party', 2, 5.00, false, 'invoiced', 1);
+  with withdrawn as (update line set status = 'withdrawn')
+  insert into correction values (default, 1, 'No', true, null, null, now(), 1, 1, 2, true, 5.00, 1)
+  """
+
+test "after an upgrade, an older void still stands, and can be restored" {
+  test_db.run(main.main, Migrations.steps[..steps_before_restores], inserts: [older_void], () => {
+    trail = scene.staff().get("/charges/1")
+    expect trail.json_at("void") == "true" and trail.json_at("corrections.0.restored") == "false"
+    expect scene.restore(1).int_at("lines.1.replaces") == 1
+    expect scene.history(1) == ["2 third_party 5.00 withdrawn", "2 third_party 5.00 pending"]
+    expect scene.staff().get("/invoices/1").json_at("balance") == "0.00"
+  })
+}

@@ -243,6 +243,10 @@ test "a correction doesn't move a charge to a receiver whose grant was saved aft
 
     expect scene.reweigh(id, 4200).status() == 201
     expect history(id)[1..] == ["{ann.id} sender 12.00 withdrawn", "{ann.id} sender 15.00 pending"]
+
+    // Nor does a restore.
+    _ = (scene.void(id), scene.restore(id))
+    expect history(id)[2..] == ["{ann.id} sender 15.00 withdrawn", "{ann.id} sender 15.00 pending"]
   })
 }
 
@@ -260,6 +264,52 @@ test "of two clerks who restore a charge at once, one is told that it isn't void
     expect replies.all(reply => reply.status() == 201 or reply.text_at("code") == "not_void")
     expect scene.corrections(staff()) == [1, 2]
     expect history(id)[1..] == ["{cobalt.id} third_party 18.00 pending"]
+  })
+}
+
+test "a restore that races a void, a correction and an invoice leaves one bill, or none if it's void" {
+  set_time_limit(5m)
+  with_server(() => {
+    ann = open_account("ann")
+    id = charge(ship(ann, named: ann), scene.duty)
+    _ = (issue(ann), scene.void(id))
+    replies = simulate(only: [], () => tasks.map_index(4, at => match at {
+      0 => scene.restore(id)
+      1 => issue(ann)
+      2 => scene.correct_duty(id, 5.00)
+      else => scene.void(id)
+    }))
+
+    expect replies[0].status() == 201
+    expect replies[1].status() == 201 or replies[1].text_at("code") == "nothing_to_invoice"
+    expect replies[2..].all(reply => reply.status() == 201 or reply.text_at("code") == "void")
+
+    _ = issue(ann)
+    (is_corrected, is_void) = (replies[2].status() == 201, replies[3].status() == 201)
+    expect staff().get("/charges/{id}").json_at("void") == "{is_void}"
+    expect scene.balance(ann) == if is_void { 0 } else if is_corrected { 5.00 } else { 17.43 }
+    expect ann.holder.get("/invoices/1").json_at("credited") == "17.43"
+  })
+}
+
+test "a restore bills its charge once, whatever fails" {
+  set_time_limit(5m)
+  with_server(() => {
+    ann = open_account("ann")
+    id = charge(ship(ann, named: ann), scene.duty)
+    _ = (issue(ann), scene.void(id))
+
+    (path, body) = ("/charges/{id}/restore", `{"reason":"Wrong charge"}`)
+    clerk = staff().with_header("idempotency-key", "k")
+    first_try = with_faults(() => clerk.post(path, body))
+    if scene.corrections(staff()) == [1] {
+      expect first_try.end is not :status(201)
+      expect history(id) == ["{ann.id} sender 17.43 withdrawn"]
+    }
+
+    expect clerk.post(path, body).int_at("corrections.size") == 2
+    expect history(id) == ["{ann.id} sender 17.43 withdrawn", "{ann.id} sender 17.43 pending"]
+    expect scene.balance(ann) == 0
   })
 }
 

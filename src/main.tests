@@ -197,6 +197,7 @@ fn set_up_customer(name: Str) -> access_test.Customer {
 
   voided = charge(ship(sender, named: customer))
   _ = (issue(customer), scene.reweigh(voided, 9000), issue(customer), scene.void(voided))
+  _ = (scene.restore(voided), scene.void(voided))
 
   access_test.Customer {
     people: [customer.holder],
@@ -222,7 +223,7 @@ fn set_up_search(name: Str) -> access_test.Customer {
   _ = (charge(parcel), authorize(customer, :handling), issue(customer), refuse(customer, id))
   reweighed = charge(ship(sender, named: customer))
   _ = (issue(customer), scene.reweigh(reweighed, 9000), scene.correct_duty(id, 5.00))
-  _ = scene.void(reweighed)
+  _ = (scene.void(reweighed), scene.void(id), scene.restore(id))
   access_test.Customer { people: [staff(), customer.holder, sender.holder] }
 }
 
@@ -292,5 +293,27 @@ test "those who paid before or after can't tell how a payer's line was corrected
       () => staff().post(path, `{"reason":"Refunded","duty_paid":3}`),
     )
     _ = (scene.correct_duty(id, 20.00), issue(bo), refuse(bo, id), issue(ann))
+  })
+}
+
+test "no holder can tell why a charge was restored, not even its payer" {
+  set_time_limit(5m)
+  two_worlds.run(with_server, worlds => {
+    (ann, cy) = (open_account("ann"), open_account("cy"))
+    id = charge(ship(ann, named: cy))
+    _ = (issue(cy), scene.void(id))
+
+    path = "/charges/{id}/restore"
+    _ = worlds.secretly_either(
+      staff(),
+      [ann.holder, cy.holder],
+      () => staff().post(path, `{"reason":"Meant another charge"}`),
+      () => staff().post(path, `{"reason":"It did fly"}`),
+    )
+    for holder in [ann.holder, cy.holder] {
+      _ = holder.post("/charges/{id}/corrections", `{"reason":"No","weight_grams":1}`)
+    }
+
+    _ = (issue(cy), refuse(cy, id), issue(ann))
   })
 }
