@@ -87,6 +87,12 @@ fn void_charge(staff: Staff, edit tx: Tx, id: ChargeId, new: JustReason) -> Crea
 }
 
 fn restore_charge(staff: Staff, edit tx: Tx, id: ChargeId, new: JustReason) -> Created<Trail> {
+  // A charge is only billed again if its last line was withdrawn, and then from that line.
+  claim if succeeds { ledger.reinstate.calls.size == 1 }
+  claim before ledger.reinstate(_, from, _) {
+    from.status == :withdrawn and any Tx.all<Line> returned found { found.last() == some(from) }
+  }
+
   charge = error.found(tx.find<Charge>(access.charges(staff), id))
 
   // A correction follows the line that it withdraws with another, and only a void doesn't.

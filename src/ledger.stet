@@ -121,6 +121,24 @@ pub fn reprice(
 
 // Bills a void charge again at its latest figure. `line` is the one that the void withdrew.
 pub fn reinstate(edit tx: Tx, line: Line, charge: Charge) {
+  // The payer stays, and pays its own price at the latest figure.
+  claim before add_line(_, id, bill, weight, is_rebill, _) {
+    id == charge.id
+      and (bill.payer.account_id, bill.role, is_rebill)
+        == (line.account_id, line.role, line.is_rebill)
+      and (any party returned found { bill.payer == found })
+      and (any charges.latest_figure returned latest {
+        is_price_at(bill.amount, charge.kind, latest, bill.payer.rates)
+      })
+      and if charge.kind == :handling and charge.service is some(service) {
+        pricing.is_contract_price(bill.amount, :handling(service), weight, bill.payer.rates)
+      }
+  }
+
+  // Nobody is billed twice, or let off: one line comes, and none goes.
+  claim if succeeds { add_line.calls.size == 1 }
+  claim withdraw never called
+
   books = access.books()
   shipment = row.required(tx.find<Shipment>(books.shipments(), charge.shipment_id))
   figure = charges.latest_figure(edit tx, books.corrections(), charge, shipment)
