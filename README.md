@@ -3,8 +3,8 @@
 An air parcel carrier's billing service: an HTTP API on Postgres, written in Stet. A parcel's
 transport, duty and special handling can each be billed to its sender, its receiver or a third party.
 When a holder refuses a line that it never authorized, the service credits that invoice and reprices
-the charge for the next responsible party. Staff can correct a charge or void it. NOTES.md has the
-rules, and what was decided where the spec is silent.
+the charge for the next responsible party. Staff can correct a charge, void it or restore it.
+NOTES.md has the rules, and what was decided where the spec is silent.
 
 ## Running it
 Postgres 14 or later has to be installed.
@@ -14,8 +14,8 @@ Postgres 14 or later has to be installed.
 
 That serves http://127.0.0.1:8080 on a development database. A built program takes its database from
 `DATABASE_URL`, its address from `HOST` and `PORT`, and the names that it answers to from `HOSTS`.
-Several copies can share a database. Stop any that are from before corrections when you upgrade, since
-they'd leave those credits off invoices. Such a build won't start again on the upgraded database.
+Several copies can share a database. Stop any that are from before restores when you upgrade, since
+they'd misread a restored charge, or leave credits off invoices. Such a build won't start again on the upgraded database.
 
 In this example, run with the same `ADMIN_TOKEN` on an empty database, Acme ships a parcel on Cobalt's
 account without asking:
@@ -51,7 +51,8 @@ for each kilogram begun, and handling a flat fee for the service. Fields marked 
 | `POST /shipments/:id/charges` | `kind`. `duty` takes `duty_paid` and `customs_entry`. `handling` takes a `service`: `dangerous_goods`, `dry_ice`, `oversize` or `saturday_delivery` |
 | `POST /accounts/:id/invoices` | Invoices the account's pending lines |
 | `POST /charges/:id/corrections` | `reason`, and `duty_paid` for duty or `weight_grams` for transport. Replies with the trail. The figure that the charge already has gets 409 `unchanged` |
-| `POST /charges/:id/void` | `reason`. Cancels a charge of any kind for good, and replies with the trail. Correcting or voiding it then gets 409 `void`, and it can't be recorded again |
+| `POST /charges/:id/void` | `reason`. Cancels a charge of any kind, and replies with the trail. Correcting or voiding it then gets 409 `void`, and it can't be recorded again |
+| `POST /charges/:id/restore` | `reason`. Bills a void charge again, and replies with the trail. Any other gets 409 `not_void` |
 | `GET /charges/:id`, `GET /shipments/:id/charges` | Each charge's trail: its latest `duty_paid` or `weight_grams`, whether it's `void`, and its `lines`, `refusals` and `corrections` |
 | `GET /charges/seeking-payer` | The same, for those still looking for a payer. Filter by `account_id` or `rebilled` |
 
@@ -69,13 +70,13 @@ for each kilogram begun, and handling a flat fee for the service. Fields marked 
 | `GET /invoices/:id`, `GET /invoices/:id/lines` | An invoice has its `total`, what's been `credited`, the `balance` and `refuse_by` |
 
 A parcel has to be recorded within 180 days (of 24 hours) of being shipped. An older `shipped_at` gets
-400 with the code `too_old`. Once it's recorded, it can be charged, invoiced, refused, rebilled, corrected
-and voided at any age.
+400 with the code `too_old`. Once it's recorded, it can be charged, invoiced, refused, rebilled, corrected,
+voided and restored at any age.
 
 A list has up to 100 `items`, and a `next` to pass as `after`. Send an `idempotency-key` header to make
 a write safe to retry. Times are RFC 3339. `GET /healthz` needs no token.
 
-### Correcting and voiding
+### Correcting, voiding and restoring
 **Staff: the payer reads your `reason`** if the correction or void withdraws a line from its invoice.
 Write it for that customer, and don't name another or its prices.
 
@@ -85,11 +86,16 @@ A correction then adds a pending line for the same account, at the new figure, w
 any other. A new weight that leaves this payer's price the same is recorded, and counts for any rebill,
 but withdraws and adds nothing.
 
-A correction has `id`, `charge_id`, `reason`, `void`, its figure if any, `corrected_at`, `corrected_by`,
-the `line_id` and `account_id` of the line that was present, and the `credit` that it took off an
-invoice. It has `invoice_id` only if it withdrew an invoiced line. If a line's account was invoiced for
-that charge before, its `replaces` is the id of the latest such line. An invoice's transport line shows
-the weight that it was priced by, and the waybill keeps the declared one.
+A restore adds a pending line at the latest figure, and the charge is then like any other. The line is for
+the account that the waybill names, **unless that account's refusal was upheld.** Then it's for the payer
+that the charge had when it was voided. The withdrawn line and its credit stay. No holder is shown a restore.
+
+Voids and restores are listed as corrections. Each has `id`, `charge_id`, `reason`, `void`, `restored`, its
+figure if any, `corrected_at`, `corrected_by`, the `line_id` and `account_id` of the line that was present
+or that a restore added, and the `credit` that it took off an invoice. It has `invoice_id` only if it
+withdrew an invoiced line. If a line's account was invoiced for that charge before, its `replaces` is the
+id of the latest such line. An invoice's transport line shows the weight that it was priced by, and the
+waybill keeps the declared one.
 
 ## What's proved, checked and tested
 **Proved,** in src/billing.stet, src/pricing.stet, src/ledger.stet, src/refusals.stet, src/corrections.stet
@@ -108,6 +114,9 @@ and src/shipments.stet:
 - A correction prices the figure that was sent, at the rates found for the present line's account. If that's
   the line's amount, the line stays. If not, it's withdrawn, and one line is added for the same account at
   that price. Voids, credits and finding a charge's corrections aren't proved, but Postgres checks them.
+- A restore only goes ahead if the last line that was found is withdrawn. It adds one line, for that line's
+  account, priced at the latest figure and the rates that were found. That it leaves invoices and credits
+  alone isn't proved, but Postgres checks it.
 - A waybill that gives a ship time is only accepted if that's within the last 180 days, and the check on
   it lets every such time through.
 
@@ -127,6 +136,8 @@ The proofs stop at SQL. They don't say which rows a query finds, or what's saved
 - A line is `withdrawn` by just one correction, which credits all of it if it was invoiced, and nothing if
   not. A correction is by staff, is of its charge's present line, and has the figure for its kind of charge.
   It only leaves that line standing if the price is the same.
+- A charge is never restored more often than it's been voided. A restore names the charge's live line, and
+  has no figure, credit or invoice.
 - A refusal or an authorization names a holder of its own account, and an account has one opening contract.
 - No waybill, charge, contract, invoice, refusal or correction is ever changed or deleted. A line can only
   be invoiced, and credited or withdrawn but never both, and an authorization can only be ended, once.
@@ -139,15 +150,16 @@ The checks on a *new* row weren't run on those saved before their migrations.
 replies and balances, the staff's list, the limits on input, and who may see and do what. The tests:
 - try to break the database's rules behind the server's back, and search for a request that gets a 500;
 - compare the service with plain models, on 108 kinds of charge, and on generated runs that mix charges,
-  invoices, refusals, corrections and voids with new contracts, revocations and missed deadlines;
+  invoices, refusals, corrections, voids and restores with new contracts, revocations and missed deadlines;
 - revoke among generated grants, billing a parcel from before and one from after, and race a revocation
   with a like grant;
 - race callers and two real copies, and inject crashes and lost replies into recording a charge, issuing
-  an invoice, refusing a line and correcting a charge;
-- race a correction with a refusal, an invoice, a void and another correction;
+  an invoice, refusing a line, and correcting or restoring a charge;
+- race a correction with a refusal, an invoice, a void and another correction, and a restore with an
+  invoice, a void, a correction and another restore;
 - call every route as another customer, and check that no reply to a charge's later payers depends on who
   refused it first, or at what rates, and that its other payers can't see a correction's reason, or a figure
-  that a later one overtook;
+  that a later one overtook, and that no holder can see a restore's reason;
 - revoke a token in the middle of a request to every route, and repeat every write that a holder can make;
 - compare the list of users with who added each and whose token works, on generated runs, and dismiss a
   clerk who is still adding users;
