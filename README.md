@@ -100,27 +100,31 @@ waybill keeps the declared one.
 ## What's proved, checked and tested
 **Proved,** in src/billing.stet, src/pricing.stet, src/ledger.stet, src/refusals.stet, src/corrections.stet
 and src/shipments.stet:
-- The payer that's chosen is the named account, else a responsible receiver, else the sender, and is
-  never one of those found to have been released by an upheld refusal. Its role is its part in the parcel.
-- Duty is priced at exactly what was paid, transport at the base plus each kilogram begun, and handling
-  at its service's fee. The rates are those found for the chosen payer, and a refuser's make no difference.
-- That decision is given the item and the parties of the charge and the waybill that were read, and the
-  duty or weight of the last correction that was found, or else their own.
-- A refusal is upheld exactly when it's in time, its line isn't marked as the sender's and no
-  authorization was found. Any other verdict gives a true reason. So a bill that was made as above never
-  releases the sender, and there's always a next payer.
-- That verdict is reached from the line and the deadline that were read, and from the clock. The charge is
-  sent on to another payer exactly when it's upheld. A line that was read as withdrawn gets no verdict.
-- A correction prices the figure that was sent, at the rates found for the present line's account. If that's
-  the line's amount, the line stays. If not, it's withdrawn, and one line is added for the same account at
-  that price. Voids, credits and finding a charge's corrections aren't proved, but Postgres checks them.
-- A restore only goes ahead if the last line that was found is withdrawn. It adds one line, for that line's
-  account, priced at the latest figure and the rates that were found. That it leaves invoices and credits
-  alone isn't proved, but Postgres checks it.
-- A waybill that gives a ship time is only accepted if that's within the last 180 days, and the check on
-  it lets every such time through.
+- **Who pays.** It's the account that the waybill names, then the receiver, then the sender. The receiver only
+  gets that turn for duty, or for a charge that it authorized. Anyone whose refusal was upheld is passed over.
+  The line's role is the payer's part in the parcel.
+- **How much.** Duty is exactly what was paid, transport the base plus each kilogram begun, and handling
+  its service's fee. The rates are the payer's, and a refuser's make no difference.
+- Those two decisions use the waybill's parties, the charge's kind and service, and the duty or weight as
+  last corrected.
+- **Refusals.** One is upheld exactly when it's made by the deadline, and the line is neither the sender's
+  nor authorized. Any other verdict gives a true reason. A sender is never released, so there's always a
+  next payer.
+- A charge is sent on to the next payer exactly when a refusal is upheld. A withdrawn line gets no verdict.
+- **Corrections.** The new figure is priced for the present payer. If the price is the same, the line stays.
+  If not, it's withdrawn, and one line is added for the same account at the new price.
+- **Restores.** One only goes ahead if the charge's last line is withdrawn. It adds one line, for that line's
+  account, priced at the latest figure.
+- **Ship times.** A waybill's `shipped_at` is only accepted if it's in the last 180 days, and no such time is
+  refused as too old or not yet shipped.
 
-The proofs stop at SQL. They don't say which rows a query finds, or what's saved or replied.
+The proofs take it on trust that the right facts are looked up, and that each decision is saved as it was
+made. These aren't proved, but Postgres checks them:
+- finding each party's contract and authorization, and whose refusals were upheld, and handing those to
+  the decisions above;
+- finding a charge's lines and corrections, and a line's deadline;
+- the lines and verdicts that are saved, every credit, and voids;
+- that a restore leaves invoices and credits alone.
 
 **Checked by Postgres,** in src/database.stet, whichever program writes:
 - A charge has exactly one pending or invoiced line, or none if it's void. That's on at most one invoice,
