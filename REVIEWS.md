@@ -40,3 +40,47 @@ Each of these was seen, and could hurt a user. The first eight follow from READM
 
 NOTES.md's open question stands. A charge that Cobalt had refused was voided and restored, and went back to
 Acme. That follows SPEC.md, and not the ticket's words.
+
+## 2027-01-08, of 289d709
+This looked where the review above didn't. **One small bug was found.**
+
+### The bug: a refusal that's sent in time gets `too_late` if the service is busy
+- **Input.** Acme ships 2,500 g on the account of a third party that has authorized nothing, and that account is
+  invoiced 18.00. Staff then invoice an unrelated account's 10,000 pending lines, while two callers keep recording
+  charges for it. Meanwhile the third party refuses its line, 0.3 s before `refuse_by`. To hit the moment, use 100
+  third parties, with invoices added by SQL so that their deadlines fall 0.2 s apart.
+- **The right answer** is `upheld`, with 18.00 credited. NOTES.md's rule 6 promises that for a refusal made in time,
+  and it counts even the deadline's very moment as in time. Another account's billing shouldn't change a verdict.
+- **What it did.** Three of the 100 got 201 with `too_late` and a `credit` of 0.00, and still owed 18.00. Their
+  `refused_at` was up to 0.8 s after they were sent. Refusing again gets 409 `already_refused`. Without the large
+  invoice, all 100 were upheld. With eight large invoices at once, two that were sent a full second early were
+  `too_late`. None that was sent 2 s early or more was, so this only hurts a holder who refuses at the last moment.
+
+### What else was tried
+All of it was over HTTP, against the built program and Postgres 15. Bulk rows were added by SQL.
+- Upgrading from three real older builds (f098311, 1e1c62a and f71fed3), one with 200,000 lines, and two with three
+  copies starting together. Older charges could be voided and restored, and no older build started again.
+- `pg_dump` and `pg_restore` of the large one. The lists read the same, and billing went on.
+- Cutting the database's connections at random during 3,200 writes, each retried under its idempotency key. They took
+  320 duty charges through two refusals, a correction, a void and a restore. Only the sender owed, exactly the duty.
+- Full invoices while charges poured in for that account, on the same copy and on another. The slowest took 8 s.
+- One holder granting on 48 connections. The limit of ten like grants held, and other customers weren't slowed.
+- Billing and reading with Postgres's statistics missing or stale in eight ways. Nothing took over 1 s.
+- One idempotency key from several users, 16 twins at once, and a void that was retried after its restore.
+- Repeated and misplaced JSON fields, numbers that overflow, leap seconds, a free line and the largest price.
+
+### For the owner to decide
+Each of these was seen. The numbers go on from those above.
+
+10. **One customs entry can be billed on two parcels.** Duty of 1743.00 under E1 was recorded on both, with no
+    warning, and Cobalt was invoiced 3486.00. NOTES.md allows that, which suits an entry that's split between parcels.
+11. **A mistyped payer can be stuck with the bill.** A waybill named Delta, which had authorized transport for any
+    sender. Its refusal got `authorized`, and a void and a restore billed it again. Staff can't move the charge.
+12. **An account's days to refuse can't be changed.** One that's opened with 3 for 30 has no route to mend it.
+13. **Paging can skip an invoice that's being issued.** A list that was read during a full invoice gave ids 1 to 4,
+    6 and 7. Invoice 5 had been answered before the last page was asked for. An export would miss it without warning.
+14. **Issuing an invoice ignores its body.** `{"line_ids":[…]}` with one of two lines got 201, and billed both for
+    good, though other writes refuse an unknown field. A misspelt or empty `account_id` filter is ignored too, so
+    staff get every account's invoices.
+15. **`GET /healthz` says `ok` while the database is unreachable,** though a holder's request gets 503. A load
+    balancer would keep sending callers to a copy that has lost its database.
