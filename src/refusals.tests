@@ -1,8 +1,10 @@
+import json
 import keys { KeyChecks }
-import server/scenarios { day }
+import tasks
+import server/scenarios { Reply, day, wait }
 import ./scene {
-  authorize, change_rates, charge, history, issue, open_account, refuse, ship, skip, staff,
-  with_server,
+  Customer, authorize, change_rates, charge, history, issue, open_account, refuse, ship, skip,
+  staff, with_server,
 }
 
 with scenarios
@@ -102,5 +104,36 @@ test "a line is refused only by its own holder, and only once it's invoiced" {
     expect ann.holder.post("/lines/1/refusal", `{"reason":"No"}`).status() == 404
     expect staff().post("/lines/1/refusal", `{"reason":"No"}`).status() == 403
     expect cy.holder.post("/lines/1/refusal", `{"reason":"No"}`).status() == 201
+  })
+}
+
+// ## Refusing while the service is busy
+
+// Invoices Cobalt 18.00 for a parcel of Acme's, and returns the deadline once it's 10 s away.
+fn near_deadline(acme: Customer, cobalt: Customer) -> Moment {
+  _ = charge(ship(acme, named: cobalt, grams: 2500))
+  refuse_by = json.decode<Moment>(issue(cobalt).json_at("refuse_by"))
+  skip(refuse_by - 10s - Clock.now())
+  refuse_by
+}
+
+fn refuse_at(time: Moment, customer: Customer) -> Reply {
+  wait(time - Clock.now())
+  customer.holder.post("/lines/1/refusal", `{"reason":"Not ours"}`)
+}
+
+test "a refusal that arrives in time is upheld, though the database keeps it until too late" {
+  with_server(() => {
+    (acme, cobalt) = scene.acme_and_cobalt()
+    refuse_by = near_deadline(acme, cobalt)
+    wait(refuse_by - 1100ms - Clock.now())
+    (_, refusal) = tasks.all(
+      () => scene.hold("lock table invoice", 2100ms),
+      () => refuse_at(refuse_by - 1s, cobalt),
+    )
+
+    expect refusal.text_at("verdict") == "upheld" and refusal.json_at("credit") == "18.00"
+    expect json.decode<Moment>(refusal.json_at("refused_at")) <= refuse_by
+    expect scene.balance(cobalt) == 0 and history(1)[1] == "{acme.id} sender 26.00 pending"
   })
 }

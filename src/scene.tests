@@ -3,6 +3,7 @@
 import json
 import keys { FakeKeys }
 import sql
+import tasks
 import server/db { Schema }
 import server/scenarios { Reply, TestClient, as_user, kill, start, wait }
 import server/test_db
@@ -23,6 +24,17 @@ pub fn with_server(scene: fn()) { test_db.run(main.main, database.Migrations.ste
 pub fn execute(statement: Sql) {
   with db.Pool = db.new_pool(), db.Db = test_db.of_scene() {
     db.transaction(tx => tx.execute(db.unchecked(statement)))
+  }
+}
+
+// Keeps the lock that the statement takes, for this long.
+pub fn hold(lock: Sql, time: Duration) {
+  until = Clock.now() + time
+  with db.Pool = db.new_pool(), db.Db = test_db.of_scene() {
+    db.transaction(tx => {
+      tx.execute(db.unchecked(lock))
+      while Clock.now() < until { _ = tx.one<Int>(db.unchecked("select 1")) }
+    })
   }
 }
 
