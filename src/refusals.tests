@@ -2,6 +2,7 @@ import json
 import keys { KeyChecks }
 import tasks
 import server/scenarios { Reply, day, wait }
+import server/test_db
 import ./scene {
   Customer, authorize, change_rates, charge, history, issue, open_account, refuse, ship, skip,
   staff, with_server,
@@ -117,9 +118,10 @@ fn near_deadline(acme: Customer, cobalt: Customer) -> Moment {
   refuse_by
 }
 
+// The body comes just after the headers, as many clients send it.
 fn refuse_at(time: Moment, customer: Customer) -> Reply {
   wait(time - Clock.now())
-  customer.holder.post("/lines/1/refusal", `{"reason":"Not ours"}`)
+  customer.holder.with_slow_body(20ms).post("/lines/1/refusal", `{"reason":"Not ours"}`)
 }
 
 test "a refusal that arrives in time is upheld, though the database keeps it until too late" {
@@ -135,5 +137,68 @@ test "a refusal that arrives in time is upheld, though the database keeps it unt
     expect refusal.text_at("verdict") == "upheld" and refusal.json_at("credit") == "18.00"
     expect json.decode<Moment>(refusal.json_at("refused_at")) <= refuse_by
     expect scene.balance(cobalt) == 0 and history(1)[1] == "{acme.id} sender 26.00 pending"
+  })
+}
+
+// In the order that a refusal meets them.
+type Obstacle = token | line | deadline | verdict | credit | commit
+
+fn Obstacle.lock(self) -> Sql {
+  match self {
+    :token => "lock table app_user"
+    :line => "lock table line"
+    :deadline => "lock table invoice"
+    :verdict => "lock table refusal"
+    :credit => "select id from line for no key update"
+    :commit => scene.commit_lock("refusal")
+  }
+}
+
+// The library looks a token up again once its request has waited for 3 s. test/crowded.py has a
+// refusal wait behind other requests.
+test "a refusal is dated and judged as it arrives, whatever it then waits for" {
+  set_time_limit(5m)
+  obstacle = each(Obstacle.all)
+  (lead, delay) = each((1s, 2s), (100ms, 5s), (-1s, 2s))
+  with_server(() => {
+    (acme, cobalt) = scene.acme_and_cobalt()
+    lock = obstacle.lock()
+    sent_at = near_deadline(acme, cobalt) - lead
+    wait(sent_at - 100ms - Clock.now())
+    (_, (refusal, answered_at)) = tasks.all(
+      () => scene.hold(lock, 100ms + delay),
+      () => (refuse_at(sent_at, cobalt), Clock.now()),
+    )
+
+    expect sent_at <= json.decode<Moment>(refusal.json_at("refused_at")) <= sent_at + 50ms
+    if lead > 0s {
+      expect answered_at >= sent_at + delay
+      expect refusal.text_at("verdict") == "upheld" and scene.balance(cobalt) == 0
+      expect history(1)[1] == "{acme.id} sender 26.00 pending"
+    } else {
+      expect refusal.text_at("verdict") == "too_late" and refusal.json_at("credit") == "0.00"
+      expect scene.balance(cobalt) == 18.00
+    }
+  })
+}
+
+test "a refusal is dated as it arrives, though its token has to be looked up again" {
+  with_server(() => {
+    (acme, cobalt) = scene.acme_and_cobalt()
+    refuse_by = near_deadline(acme, cobalt)
+    wait(refuse_by - 1100ms - Clock.now())
+    (_, refusal, _) = tasks.all(
+      () => scene.hold("lock table app_user", 2100ms),
+      () => refuse_at(refuse_by - 1s, cobalt),
+      () => {
+        wait(1500ms)
+        _ = test_db.rows("""
+          select pg_terminate_backend(pid) from pg_stat_activity
+          where datname = current_database() and wait_event_type = 'Lock'
+          """)
+      },
+    )
+
+    expect refusal.text_at("verdict") == "upheld"
   })
 }

@@ -38,6 +38,19 @@ pub fn hold(lock: Sql, time: Duration) {
   }
 }
 
+// Returns a lock that stops any change to the table just before it's committed.
+pub fn commit_lock(table: Sql) -> Sql {
+  execute("""
+    create function wait_for_test() returns trigger language plpgsql
+      as $$ begin perform pg_advisory_xact_lock_shared(1); return null; end $$
+    """)
+  execute("""
+    create constraint trigger wait_for_test after insert or update on {table}
+      deferrable initially deferred for each row execute function wait_for_test()
+    """)
+  "select pg_advisory_xact_lock(1)"
+}
+
 pub fn with_token(name: Str, token: Str) -> TestClient {
   as_user(name).with_header("authorization", "Bearer {token}")
 }
