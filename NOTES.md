@@ -14,7 +14,8 @@
 5. I pay at my own contract's rates, and never at those of whoever refused before me.
 6. If I refuse in time a line that I never authorized, on a parcel that I didn't send, my invoice is
    credited with all of it, once. If staff had withdrawn the line, that was its credit. No other refusal
-   moves any money.
+   moves any money. If my refusal reaches the service by its deadline, it's never `too_late`, however
+   busy the service is.
 7. No other customer sees my invoices or rates, or refuses or authorizes anything in my name.
 8. When I end an authorization, no like grant that I had made by then covers a parcel shipped afterwards.
 9. Revoking never changes whether a parcel that was shipped before it is covered, and never touches

@@ -76,6 +76,14 @@ voided and restored at any age.
 A list has up to 100 `items`, and a `next` to pass as `after`. Send an `idempotency-key` header to make
 a write safe to retry. Times are RFC 3339. `GET /healthz` needs no token.
 
+### When a refusal is in time
+Its `refused_at` is when the service received it, and its verdict follows from that. Time that it then
+spends waiting, for the database or for other work, doesn't count against the holder. But:
+- One that's still arriving at the deadline may get either verdict.
+- One that fails and is sent again is dated afresh. It fails if it waits for 30 s, or if a copy has no room
+  for another request. That takes about a third as many as the copy may open files (`ulimit -Hn`).
+- If a line is refused again while the first refusal is still waiting, whichever is saved first counts.
+
 ### Correcting, voiding and restoring
 **Staff: the payer reads your `reason`** if the correction or void withdraws a line from its invoice.
 Write it for that customer, and don't name another or its prices.

@@ -4,6 +4,7 @@
 import error
 import json { Json }
 import keys
+import serving
 import sql { Row }
 import server/auth
 import server/db { Tx }
@@ -19,12 +20,17 @@ pub type Role = holder | staff
 pub Role is Json
 pub Role is Row
 
+// Whose token a request has, and when the service received that request.
+pub type Requester { user_id: Int, received_at: Moment }
+
+fn Requester.name(self) -> Text { "{@user_id}" }
+
 // A member of the carrier's billing staff.
 pub check Staff { pub user_id: Int }
 
-pub Staff is verbs.Caller<Text> {
+pub Staff is verbs.Caller<Requester> {
   checks = ["staff"]
-  fn admit(take by: http.Staff<Text>, _given: (), edit tx: Tx) -> Staff {
+  fn admit(take by: http.Staff<Requester>, _given: (), edit tx: Tx) -> Staff {
     Staff { user_id: signed_in_user(by.id, edit tx).id }
   }
 }
@@ -32,24 +38,24 @@ pub Staff is verbs.Caller<Text> {
 // Anyone who's signed in. Staff see every account's rows, and a holder only those of its own.
 pub check Viewer { only_account: AccountId? }
 
-pub Viewer is verbs.Caller<Text> {
+pub Viewer is verbs.Caller<Requester> {
   checks = ["own account"]
   may_write = false
-  fn admit(take by: http.SignedIn<Text>, _given: (), edit tx: Tx) -> Viewer {
+  fn admit(take by: http.SignedIn<Requester>, _given: (), edit tx: Tx) -> Viewer {
     Viewer { only_account: signed_in_user(by.id, edit tx).account_id }
   }
 }
 
 // Someone who acts for a customer's account. A staff token is refused, though staff do see the
-// token of a holder whom they add.
-pub check Holder { pub user_id: Int, pub account_id: AccountId }
+// token of a holder whom they add. `received_at` is from before the request waited for anything.
+pub check Holder { pub user_id: Int, pub account_id: AccountId, pub received_at: Moment }
 
-pub Holder is verbs.Caller<Text> {
+pub Holder is verbs.Caller<Requester> {
   checks = ["holder"]
-  fn admit(take by: http.SignedIn<Text>, _given: (), edit tx: Tx) -> Holder {
+  fn admit(take by: http.SignedIn<Requester>, _given: (), edit tx: Tx) -> Holder {
     user = signed_in_user(by.id, edit tx)
     account_id = user.account_id else fail error.forbidden("only an account's holder can do that")
-    Holder { user_id: user.id, account_id }
+    Holder { user_id: user.id, account_id, received_at: by.id.received_at }
   }
 }
 
@@ -58,10 +64,9 @@ data SignedInUser is Row { id: Int, account_id: AccountId? }
 
 // `sign_in` ran when the headers arrived, and the token may have been revoked since. This looks
 // again, in the route's own transaction.
-fn signed_in_user(caller_id: Str, edit tx: Tx) -> SignedInUser {
-  id = caller_id.to_int() else panic("sign_in names each user by a number")
+fn signed_in_user(requester: Requester, edit tx: Tx) -> SignedInUser {
   current = Users.rows().where("not ({is_revoked()})")
-  tx.find<SignedInUser>(current, id) else fail error.new(401, code: "token_revoked")
+  tx.find<SignedInUser>(current, requester.user_id) else fail error.new(401, code: "token_revoked")
 }
 
 // The first migration adds this user, who is staff.
@@ -70,22 +75,39 @@ const admin_id = 1
 // The admin has no stored token, and can't be revoked.
 pub fn is_revoked() -> sql.Fragment<Users> { "token_hash is null and id <> {admin_id}" }
 
+const arrival = serving.Note.new(:request)
+
+// `sign_in` is the first of our code to see a request, but it may run again after a wait.
+fn arrival_time() -> Moment {
+  if arrival.get() == 0 { arrival.set(Clock.now().micros()) }
+  Moment.checked_from_micros(arrival.get()) else panic("the note holds a Moment")
+}
+
 data TokenOwner is Row { id: Int, role: Role }
 
 // The admin's token is a setting. Every other is stored, as its hash.
-pub fn sign_in(request: http.SignInRequest, admin_token: keys.Key) -> auth.SignIn<Text> {
+pub fn sign_in(request: http.SignInRequest, admin_token: keys.Key) -> auth.SignIn<Requester> {
+  received_at = arrival_time()
   proof = auth.verify_key("ADMIN_TOKEN", request.bearer(), admin_token) catch e {
     return auth.key_unavailable(e)
   }
 
   if proof is not none {
-    return auth.by_proof_lookup(proof, _ => :found("{admin_id}", Int(Role.staff)))
+    return auth.by_proof_lookup_with_id(
+      proof,
+      _ => :found(Requester { user_id: admin_id, received_at }, Int(Role.staff)),
+      found => found.name(),
+    )
   }
 
-  auth.by_hash(request.bearer(), hash => {
-    owner = Users.whole().find_by_token<TokenOwner>("token_hash", hash) else return :unknown
-    :found("{owner.id}", Int(owner.role))
-  })
+  auth.by_hash_with_id(
+    request.bearer(),
+    hash => {
+      owner = Users.whole().find_by_token<TokenOwner>("token_hash", hash) else return :unknown
+      :found(Requester { user_id: owner.id, received_at }, Int(owner.role))
+    },
+    found => found.name(),
+  )
 }
 
 // ## Users

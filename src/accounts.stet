@@ -6,12 +6,12 @@ import server/db { Page, Tx }
 import server/http { Created }
 import server/row
 import server/verbs { Verbs }
-import ./access { AccountId, Staff, Viewer }
+import ./access { AccountId, Requester, Staff, Viewer }
 import ./contracts
 import ./inputs { Name, Paging }
 import ./pricing { Rates }
 
-pub fn add_routes(edit router: http.Router<Text>) {
+pub fn add_routes(edit router: http.Router<Requester>) {
   router.change("POST /accounts", add_account)
   router.query("GET /accounts", list_accounts)
 }

@@ -6,11 +6,11 @@ import server/db { Page, Tx }
 import server/http { Created }
 import server/row
 import server/verbs { Verbs }
-import ./access { AccountId, Authorizations, Holder, Viewer }
+import ./access { AccountId, Authorizations, Holder, Requester, Viewer }
 import ./inputs { OfAccount, Paging }
 import ./pricing { Kind }
 
-pub fn add_routes(edit router: http.Router<Text>) {
+pub fn add_routes(edit router: http.Router<Requester>) {
   router.change("POST /authorizations", grant)
 
   // It's safe to repeat anyway, and would otherwise store as many keys as a holder cared to send.

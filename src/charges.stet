@@ -7,7 +7,7 @@ import server/db { Page, Tx }
 import server/http { Created }
 import server/row_ids
 import server/verbs { Verbs }
-import ./access { AccountId, ChargeId, Corrections, ShipmentId, Staff }
+import ./access { AccountId, ChargeId, Corrections, Requester, ShipmentId, Staff }
 import ./billing { PayerRole }
 import ./corrections { Correction }
 import ./inputs { Paging, Reference }
@@ -16,7 +16,7 @@ import ./pricing { DutyPaid, Grams, Item, Kind, Money, Service }
 import ./refusals { Refusal }
 import ./shipments { Shipment }
 
-pub fn add_routes(edit router: http.Router<Text>) {
+pub fn add_routes(edit router: http.Router<Requester>) {
   router.change("POST /shipments/:id/charges", add_charge)
   router.query("GET /shipments/:id/charges", list_charges)
   router.query("GET /charges/:id", show_charge)

@@ -7,12 +7,12 @@ import server/db { Page, Tx }
 import server/http { Created }
 import server/row
 import server/verbs { Verbs }
-import ./access { AccountId, Staff, Viewer }
+import ./access { AccountId, Requester, Staff, Viewer }
 import ./accounts
 import ./inputs { OfAccount, Paging }
 import ./pricing { Rates }
 
-pub fn add_routes(edit router: http.Router<Text>) {
+pub fn add_routes(edit router: http.Router<Requester>) {
   router.change("POST /accounts/:id/contracts", add_later_contract)
   router.query("GET /contracts", list_contracts)
 }

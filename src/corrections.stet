@@ -7,14 +7,14 @@ import server/db { Page, Tx }
 import server/http { Created }
 import server/row
 import server/verbs { Verbs }
-import ./access { AccountId, ChargeId, CorrectionId, Staff, Viewer }
+import ./access { AccountId, ChargeId, CorrectionId, Requester, Staff, Viewer }
 import ./charges { Charge, Figure, Line, Trail }
 import ./inputs { OfAccount, Paging, Reason }
 import ./ledger
 import ./pricing { DutyPaid, Grams, Kind, Money }
 import ./shipments { Shipment }
 
-pub fn add_routes(edit router: http.Router<Text>) {
+pub fn add_routes(edit router: http.Router<Requester>) {
   router.change("POST /charges/:id/corrections", correct_charge)
   router.change("POST /charges/:id/void", void_charge)
   router.change("POST /charges/:id/restore", restore_charge)

@@ -7,13 +7,13 @@ import server/db { Page, Tx }
 import server/http { Created }
 import server/row
 import server/verbs { Verbs }
-import ./access { AccountId, Staff, Viewer }
+import ./access { AccountId, Requester, Staff, Viewer }
 import ./accounts
 import ./charges { Line }
 import ./inputs { OfAccount, Paging }
 import ./pricing { Kind, Money, Service }
 
-pub fn add_routes(edit router: http.Router<Text>) {
+pub fn add_routes(edit router: http.Router<Requester>) {
   router.change("POST /accounts/:id/invoices", issue_invoice)
   router.query("GET /invoices", list_invoices)
   router.query("GET /invoices/:id", show_invoice)

@@ -8,7 +8,7 @@ import system
 import server/config
 import server/db { Db }
 import server/http
-import ./access { Role }
+import ./access { Requester, Role }
 import ./database
 import ./worklist
 import ./corrections
@@ -21,7 +21,7 @@ import ./contracts
 import ./accounts
 import ./users
 
-fn add_routes(edit router: http.Router<Text>) {
+fn add_routes(edit router: http.Router<Requester>) {
   users.add_routes(edit router)
   accounts.add_routes(edit router)
   contracts.add_routes(edit router)
@@ -45,7 +45,14 @@ pub fn main() {
     fail config.invalid("ADMIN_TOKEN", "it's under 16 bytes, so it could be guessed")
   }
 
-  http_config = http.Config { max_body: 65_536, staff_role: Int(Role.staff) }
+  // A refusal can't be dated while it's queued for a slot, so nothing queues. As many requests run
+  // as the connections and memory allow, and any more get 503.
+  http_config = http.Config {
+    max_body: 65_536,
+    max_running: 1_000_000,
+    max_queued: 0,
+    staff_role: Int(Role.staff),
+  }
 
   // Check the settings first, since a migration can't be undone.
   http_config.validate(host)

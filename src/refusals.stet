@@ -6,14 +6,14 @@ import server/db { Page, Tx }
 import server/http { Created }
 import server/row
 import server/verbs { Verbs }
-import ./access { AccountId, ChargeId, Holder, RefusalId, Viewer }
+import ./access { AccountId, ChargeId, Holder, RefusalId, Requester, Viewer }
 import ./billing { Verdict }
 import ./charges { Line }
 import ./inputs { OfAccount, Paging, Reason }
 import ./ledger
 import ./pricing { Money }
 
-pub fn add_routes(edit router: http.Router<Text>) {
+pub fn add_routes(edit router: http.Router<Requester>) {
   router.change("POST /lines/:id/refusal", refuse_line)
   router.query("GET /refusals", list_refusals)
 }
@@ -35,14 +35,14 @@ data NewRefusal is Json { reason: Reason }
 
 // The verdict, the credit and the next payer's line are saved together or not at all.
 fn refuse_line(holder: Holder, edit tx: Tx, id: Int, new: NewRefusal) -> Created<Refusal> {
-  // Each refusal is judged, by the line and the deadline that were read, and by the clock.
+  // Each refusal is judged, by the line and the deadline that were read, and as of its arrival.
   claim if succeeds { billing.judge returned _ }
   claim before billing.judge(role, is_authorized, deadline, refused_at) {
     (any Tx.find<Line> returned some(saved) {
       role == saved.role and is_authorized == (saved.authorization_id is not none)
     })
       and (any Tx.one<Moment> returned some(saved) { deadline == saved })
-      and (any Clock.now returned time { refused_at == time })
+      and refused_at == holder.received_at
   }
 
   // A withdrawn line has had its credit, so no refusal of it is judged.
@@ -66,8 +66,8 @@ fn refuse_line(holder: Holder, edit tx: Tx, id: Int, new: NewRefusal) -> Created
     tx.one<Moment>("select refuse_by from {holder.invoices()} where id = {invoice_id}")
   )
 
-  now = Clock.now()
-  verdict = billing.judge(line.role, line.authorization_id is not none, refuse_by, now)
+  verdict =
+    billing.judge(line.role, line.authorization_id is not none, refuse_by, holder.received_at)
   credit: Money = if verdict == :upheld { line.amount } else { 0 }
 
   // Nothing could turn a verdict in the holder's favor, so a line is only refused once.
@@ -76,7 +76,7 @@ fn refuse_line(holder: Holder, edit tx: Tx, id: Int, new: NewRefusal) -> Created
       line_id, charge_id, account_id, invoice_id, reason, verdict, credit, refused_at, refused_by)
     values (
       {line.id}, {line.charge_id}, {line.account_id}, {invoice_id},
-      {new.reason}, {verdict}, {credit}, {now}, {holder.user_id})
+      {new.reason}, {verdict}, {credit}, {holder.received_at}, {holder.user_id})
     on conflict (line_id) do nothing returning *
     """)
     else fail error.conflict("that line has been refused before", code: "already_refused")

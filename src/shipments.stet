@@ -6,12 +6,12 @@ import time
 import server/db { Page, Tx }
 import server/http { Created }
 import server/verbs { Verbs }
-import ./access { AccountId, ShipmentId, Staff }
+import ./access { AccountId, Requester, ShipmentId, Staff }
 import ./accounts
 import ./inputs { Paging, Reference }
 import ./pricing { Grams, Kind }
 
-pub fn add_routes(edit router: http.Router<Text>) {
+pub fn add_routes(edit router: http.Router<Requester>) {
   router.change("POST /shipments", add_shipment)
   router.query("GET /shipments", list_shipments)
 }

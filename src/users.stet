@@ -6,11 +6,11 @@ import server/db { Page, Tx }
 import server/http
 import server/row
 import server/verbs { Verbs }
-import ./access { AccountId, Role, Staff }
+import ./access { AccountId, Requester, Role, Staff }
 import ./accounts
 import ./inputs { Name, Paging }
 
-pub fn add_routes(edit router: http.Router<Text>) {
+pub fn add_routes(edit router: http.Router<Requester>) {
   router.change("POST /staff", add_staff)
   router.change("POST /accounts/:id/holders", add_holder)
   router.query("GET /users", list_users)

@@ -2,11 +2,11 @@
 import server/db { Page, Tx }
 import server/http
 import server/verbs { Verbs }
-import ./access { AccountId, Staff }
+import ./access { AccountId, Requester, Staff }
 import ./charges { Charge, Line, Trail }
 import ./inputs { Paging }
 
-pub fn add_routes(edit router: http.Router<Text>) {
+pub fn add_routes(edit router: http.Router<Requester>) {
   router.query("GET /charges/seeking-payer", list_seeking_payer)
 }
 

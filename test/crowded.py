@@ -24,9 +24,12 @@ def tokens_locked():
         yield
 
 
-def begin(method, path, token, size=0):
+def connect():
+    return http.client.HTTPConnection("127.0.0.1", FIRST_PORT, timeout=60)
+
+
+def begin(connection, method, path, token, size=0):
     """Sends just the headers."""
-    connection = http.client.HTTPConnection("127.0.0.1", FIRST_PORT, timeout=60)
     connection.request(method, path, headers={"authorization": f"Bearer {token}", "content-length": size})
     return connection
 
@@ -40,11 +43,16 @@ def refuse_behind_crowd(number):
     [line] = call("POST", f"/shipments/{parcel['id']}/charges", {"kind": "transport"})["lines"]
     call("POST", f"/accounts/{payer}/invoices")
 
+    # It mustn't take the date of an earlier request on its connection.
+    refusal = connect()
+    begin(refusal, "GET", "/invoices", token).getresponse().read()
+
     body = b'{"reason":"Not ours"}'
     with tokens_locked():
-        crowd = [begin("GET", "/invoices", token) for _ in range(CROWD)]
+        crowd = [begin(connect(), "GET", "/invoices", token) for _ in range(CROWD)]
         time.sleep(1)
-        refusal = begin("POST", f"/lines/{line['id']}/refusal", token, len(body))
+        sent_at = time.time()
+        begin(refusal, "POST", f"/lines/{line['id']}/refusal", token, len(body))
         time.sleep(0.05)
         refusal.send(body)
         time.sleep(3)
@@ -53,7 +61,7 @@ def refuse_behind_crowd(number):
     reply = refusal.getresponse()
     if reply.status == 201:
         refused_at = datetime.strptime(json.load(reply)["refused_at"], "%Y-%m-%dT%H:%M:%S.%f%z")
-        assert refused_at.timestamp() < released_at, refused_at
+        assert sent_at <= refused_at.timestamp() < released_at, refused_at
     for connection in [refusal, *crowd]:
         connection.close()
     return reply.status
