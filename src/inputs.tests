@@ -1,8 +1,8 @@
 import json
 import keys { KeyChecks }
 import sim
-import server/scenarios
-import ./scene { open_account, staff, with_server }
+import server/scenarios { Reply }
+import ./scene { Customer, open_account, staff, with_server }
 
 with scenarios
 with Keys, KeyChecks = scene.fake_keys()
@@ -94,5 +94,48 @@ test "every route saves just the names that the type allows, unchanged" (
       name = List.filled_by(Sim.below(4), _ => sim.one_of(pieces)).join("")
       expect named.try_name(name) == if Name.of(name) is none { none } else { some(name) }
     }
+  })
+}
+
+// ## Queries
+
+// Gives Acme and Cobalt an invoice each, and returns Cobalt.
+fn invoice_both() -> Customer {
+  (acme, cobalt) = scene.acme_and_cobalt()
+  for payer in [acme, cobalt] {
+    _ = (scene.charge(scene.ship(acme, named: payer)), scene.issue(payer))
+  }
+
+  cobalt
+}
+
+fn is_refused_for(reply: Reply, field: Str) -> Bool {
+  reply.status() == 400 and reply.text_at("field") == field
+}
+
+test "a list refuses a misspelt or empty filter" {
+  with_server(() => {
+    cobalt = invoice_both()
+    for (path, field) in [
+      ("/invoices?acount_id=2", "acount_id"),
+      ("/invoices?account_id=", "account_id"),
+      ("/users?account_id=2", "account_id"),
+      ("/accounts?account_id=2", "account_id"),
+      ("/invoices/1/lines?kind=duty", "kind"),
+      ("/shipments?tracking_number=", "tracking_number"),
+      ("/charges/seeking-payer?rebilled=", "rebilled"),
+    ] {
+      expect is_refused_for(staff().get(path), field)
+    }
+
+    expect is_refused_for(cobalt.holder.get("/refusals?acount_id=2"), "acount_id")
+    expect cobalt.holder.get("/users?account_id=2").status() == 403
+
+    for path in ["/invoices", "/invoices?after="] {
+      expect staff().get(path).int_at("items.size") == 2
+    }
+
+    own = staff().get("/invoices?account_id={cobalt.id}&limit=1")
+    expect own.int_at("items.size") == 1 and own.int_at("items.0.account_id") == cobalt.id
   })
 }

@@ -46,3 +46,30 @@ test "when several clerks invoice an account at once, one invoice is issued" {
     expect ann.holder.get("/invoices").int_at("items.size") == 1
   })
 }
+
+test "an invoice that's asked for with a field or a parameter is refused, and bills nothing" {
+  with_server(() => {
+    (acme, cobalt) = scene.acme_and_cobalt()
+    ids = List.filled_by(2, _ => charge(ship(acme, named: cobalt, grams: 2500)))
+    path = "/accounts/{cobalt.id}/invoices"
+
+    for (query, body, field) in [
+      ("", `{"line_ids":[1]}`, "line_ids"),
+      ("?dry_run=true", "", "dry_run"),
+    ] {
+      refused = staff().post("{path}{query}", body)
+      expect refused.status() == 400 and refused.text_at("field") == field
+      expect cobalt.holder.post("{path}{query}", body).status() == 403
+    }
+
+    for body in ["nonsense", "[]"] {
+      expect staff().post(path, body).status() == 400
+      expect cobalt.holder.post(path, body).status() == 403
+    }
+
+    expect staff().get("/invoices").int_at("items.size") == 0 and scene.seeking_payer() == ids
+    expect staff().post(path, "\{\}").json_at("total") == "36.00"
+    _ = charge(ship(acme, named: cobalt, grams: 2500))
+    expect staff().post(path, "").json_at("total") == "18.00"
+  })
+}
