@@ -1,7 +1,7 @@
 import json
 import keys { KeyChecks }
 import sim
-import server/scenarios { Reply }
+import server/scenarios { Reply, anonymous, served_routes }
 import ./scene { Customer, open_account, staff, with_server }
 
 with scenarios
@@ -137,5 +137,61 @@ test "a list refuses a misspelt or empty filter" {
 
     own = staff().get("/invoices?account_id={cobalt.id}&limit=1")
     expect own.int_at("items.size") == 1 and own.int_at("items.0.account_id") == cobalt.id
+  })
+}
+
+// From README.md, with a value that no row has. Any other list has no filters.
+const filters: List<(Text, Text, Text)> = [
+  ("/users", "added_by", "99"),
+  ("/shipments", "tracking_number", "NONE"),
+  ("/charges/seeking-payer", "account_id", "99"),
+  ("/charges/seeking-payer", "rebilled", "true"),
+  ("/contracts", "account_id", "99"),
+  ("/authorizations", "account_id", "99"),
+  ("/invoices", "account_id", "99"),
+  ("/refusals", "account_id", "99"),
+  ("/corrections", "account_id", "99"),
+]
+
+// This finds each list by itself, including any that's added later.
+test "every list applies its own filters, and refuses any other or an empty one" {
+  set_time_limit(2m)
+  names = Set.of(filters.map(filter => copy filter.1) + ["id", "Limit", "account_id[]", "é", ""])
+  with_server(() => {
+    cobalt = invoice_both()
+    _ = (scene.authorize(cobalt, :duty), scene.refuse(cobalt, 2), scene.void(2))
+    _ = scene.charge(1, scene.duty)
+
+    var lists = 0
+    for (method, pattern) in served_routes() {
+      path = pattern.replace(":id", "1")
+      if method != "GET" { continue }
+      whole = staff().get(path)
+      if not whole.body.starts_with(`{"items":`) { continue }
+      lists += 1
+      expect whole.int_at("items.size") > 0
+      expect staff().get("{path}?after=&limit=100&").body == whole.body
+
+      for name in names {
+        own = filters.first_where(filter => filter.0 == pattern and filter.1 == name)
+        named = "{path}?limit=5&{name.percent_encode().replace("_", "%5F")}"
+        reply = staff().get("{named}={own?.2 else "1"}")
+        expect if own is none {
+          is_refused_for(reply, name)
+        } else {
+          reply.json_at("items") == "[]"
+        }
+
+        if name.is_empty() { continue }
+        for empty in [named, "{named}="] { expect is_refused_for(staff().get(empty), name) }
+      }
+
+      for client in [anonymous(), cobalt.holder] {
+        status = client.get(path).status()
+        expect client.get("{path}?bad=1").status() == if status is 401 | 403 { status } else { 400 }
+      }
+    }
+
+    expect lists >= 11
   })
 }

@@ -1,4 +1,5 @@
 import keys { KeyChecks }
+import sim
 import tasks
 import server/scenarios
 import ./scene { charge, issue, open_account, ship, staff, with_server }
@@ -71,5 +72,38 @@ test "an invoice that's asked for with a field or a parameter is refused, and bi
     expect staff().post(path, "\{\}").json_at("total") == "36.00"
     _ = charge(ship(acme, named: cobalt, grams: 2500))
     expect staff().post(path, "").json_at("total") == "18.00"
+  })
+}
+
+test "an invoice is only issued for no body or an empty object, with no query" (_seed: sim.Seed) {
+  set_time_limit(2m)
+  pieces = [
+    "",
+    "\{\}",
+    "\{ \}",
+    " ",
+    "\n",
+    "[]",
+    "null",
+    "0",
+    `""`,
+    `{"a":null}`,
+    `{"":1}`,
+    "a=1",
+    "\{",
+  ]
+  with_server(() => {
+    ann = open_account("ann")
+    for _ in 0..20 {
+      if scene.seeking_payer().is_empty() { _ = charge(ship(ann, named: ann)) }
+      body = sim.one_of(pieces) + sim.one_of(["", sim.one_of(pieces)])
+      query = sim.one_of(["", "", "", "?", "?a", "?a=", "?limit=1", "?after=", "?=1"])
+      body_type = sim.one_of(scenarios.BodyType.all)
+      reply = staff().post("/accounts/{ann.id}/invoices{query}", body, body_type)
+
+      is_plain = query.size <= 1 and (body == "" or body.trim() is "\{\}" | "\{ \}")
+      expect reply.status() == if is_plain { 201 } else { 400 }
+      expect scene.seeking_payer().is_empty() == is_plain
+    }
   })
 }
