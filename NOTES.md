@@ -28,6 +28,7 @@
 13. I'm never shown a correction that was made to another customer's line.
 14. However often a charge is voided and restored, it stands billed exactly once, or not at all while it's void.
 15. Restoring a charge never changes an invoice that has been issued, or takes back a credit.
+16. A field that I send when invoicing, or a filter on a list, is never silently ignored.
 
 ## Other rules
 - A charge goes first to the account that the waybill names for its kind, then to the receiver, then

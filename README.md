@@ -49,7 +49,7 @@ for each kilogram begun, and handling a flat fee for the service. Fields marked 
 | `POST /shipments` | `tracking_number`, `sender_id`, `receiver_id?`, `weight_grams`, `shipped_at?`, and `bill_to?` with an account for any of `transport`, `duty` and `handling`. The rest go to the sender |
 | `GET /shipments` | Filter by `tracking_number` |
 | `POST /shipments/:id/charges` | `kind`. `duty` takes `duty_paid` and `customs_entry`. `handling` takes a `service`: `dangerous_goods`, `dry_ice`, `oversize` or `saturday_delivery` |
-| `POST /accounts/:id/invoices` | Invoices the account's pending lines |
+| `POST /accounts/:id/invoices` | Invoices the account's pending lines. The body is empty or `{}`. Any other, or a query parameter, gets 400 and invoices nothing |
 | `POST /charges/:id/corrections` | `reason`, and `duty_paid` for duty or `weight_grams` for transport. Replies with the trail. The figure that the charge already has gets 409 `unchanged` |
 | `POST /charges/:id/void` | `reason`. Cancels a charge of any kind, and replies with the trail. Correcting or voiding it then gets 409 `void`, and it can't be recorded again |
 | `POST /charges/:id/restore` | `reason`. Bills a void charge again, and replies with the trail. Any other gets 409 `not_void` |
@@ -73,8 +73,11 @@ A parcel has to be recorded within 180 days (of 24 hours) of being shipped. An o
 400 with the code `too_old`. Once it's recorded, it can be charged, invoiced, refused, rebilled, corrected,
 voided and restored at any age.
 
-A list has up to 100 `items`, and a `next` to pass as `after`. Send an `idempotency-key` header to make
-a write safe to retry. Times are RFC 3339. `GET /healthz` needs no token.
+A list has up to 100 `items`, or fewer with `limit`, and a `next` to pass as `after`. An empty `after` asks for
+the first page. A parameter that isn't one of those or of the list's own filters gets 400, with its name in
+`field`, and so does an empty filter.
+
+Send an `idempotency-key` header to make a write safe to retry. Times are RFC 3339. `GET /healthz` needs no token.
 
 ### When a refusal is in time
 Its `refused_at` is when the service received it, and its verdict follows from that. Time that it then

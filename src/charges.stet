@@ -10,7 +10,7 @@ import server/verbs { Verbs }
 import ./access { AccountId, ChargeId, Corrections, Requester, ShipmentId, Staff }
 import ./billing { PayerRole }
 import ./corrections { Correction }
-import ./inputs { Paging, Reference }
+import ./inputs { NoFilter, Only, Paging, Reference }
 import ./ledger
 import ./pricing { DutyPaid, Grams, Item, Kind, Money, Service }
 import ./refusals { Refusal }
@@ -172,7 +172,13 @@ fn add_charge(staff: Staff, edit tx: Tx, id: ShipmentId, new: NewCharge) -> Crea
   Created(trails(staff, edit tx, [charge])[0])
 }
 
-fn list_charges(staff: Staff, edit tx: Tx, id: ShipmentId, paging: Paging) -> Page<Trail> {
+fn list_charges(
+  staff: Staff,
+  edit tx: Tx,
+  id: ShipmentId,
+  paging: Paging,
+  _: Only<NoFilter>,
+) -> Page<Trail> {
   shipment = error.found(tx.find<Shipment>(access.shipments(staff), id))
   rows = access.charges(staff).where("shipment_id = {shipment.id}")
   page = tx.page<Charge>(rows, "id", paging.page())

@@ -9,7 +9,7 @@ import server/row
 import server/verbs { Verbs }
 import ./access { AccountId, ChargeId, CorrectionId, Requester, Staff, Viewer }
 import ./charges { Charge, Figure, Line, Trail }
-import ./inputs { OfAccount, Paging, Reason }
+import ./inputs { OfAccount, Only, Paging, Reason }
 import ./ledger
 import ./pricing { DutyPaid, Grams, Kind, Money }
 import ./shipments { Shipment }
@@ -139,6 +139,7 @@ fn list_corrections(
   edit tx: Tx,
   filter: OfAccount,
   paging: Paging,
+  _: Only<OfAccount>,
 ) -> Page<Correction> {
   var rows = viewer.corrections()
   if filter.account_id is some(id) { rows = rows.where("account_id = {id}") }

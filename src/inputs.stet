@@ -1,4 +1,7 @@
 // What several routes read from a request.
+import error
+import format
+import url
 import server/http
 import server/owned
 import ./access { AccountId }
@@ -7,6 +10,48 @@ import ./access { AccountId }
 pub type Paging = owned.Wanted<100>
 
 pub data OfAccount is http.Query { account_id: AccountId? }
+pub data NoFilter is http.Query {}
+
+// The library skips a query's unknown and empty parameters. So each list also takes one of these,
+// which refuses all but its paging and the filters in F.
+pub type Only<F> {}
+
+const names<Q: http.Query>: List<Str> = format.names_of<Q, http.InQuery>()
+
+pub Only<F: http.Query> is http.Input {
+  source = :request
+  fn read(request: http.Request, _name: Str) -> Only<F> {
+    for sent in parameters(request) {
+      if names<Paging>.has(sent.name) { continue }
+      if not names<F>.has(sent.name) { fail unknown(sent) }
+      if sent.value.is_empty() {
+        fail error.with_field(error.bad_request("it can't be empty"), sent.name)
+      }
+    }
+
+    Only<F> {}
+  }
+}
+
+// Refuses any query parameter.
+pub type NoQuery {}
+
+pub NoQuery is http.Input {
+  source = :request
+  fn read(request: http.Request, _name: Str) -> NoQuery {
+    if parameters(request).first() is some(sent) { fail unknown(sent) }
+    NoQuery {}
+  }
+}
+
+fn parameters(request: http.Request) -> List<url.Param> {
+  (_, query) = request.target().cut('?')
+  url.parse_query(query else "")
+}
+
+fn unknown(sent: url.Param) -> error.Error {
+  error.with_field(error.bad_request("there's no such parameter"), sent.name)
+}
 
 // A new account's or user's name. Saved ones are read as Text, since older ones may not fit.
 pub type Name = Text

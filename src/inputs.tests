@@ -156,7 +156,7 @@ const filters: List<(Text, Text, Text)> = [
 // This finds each list by itself, including any that's added later.
 test "every list applies its own filters, and refuses any other or an empty one" {
   set_time_limit(2m)
-  names = Set.of(filters.map(filter => copy filter.1) + ["id", "Limit", "account_id[]", "é", ""])
+  names = Set.of(filters.map(filter => copy filter.1) + ["id", "Limit", "account_id[]", "é"])
   with_server(() => {
     cobalt = invoice_both()
     _ = (scene.authorize(cobalt, :duty), scene.refuse(cobalt, 2), scene.void(2))
@@ -171,6 +171,7 @@ test "every list applies its own filters, and refuses any other or an empty one"
       lists += 1
       expect whole.int_at("items.size") > 0
       expect staff().get("{path}?after=&limit=100&").body == whole.body
+      expect staff().get("{path}?=1").status() == 400
 
       for name in names {
         own = filters.first_where(filter => filter.0 == pattern and filter.1 == name)
@@ -182,7 +183,6 @@ test "every list applies its own filters, and refuses any other or an empty one"
           reply.json_at("items") == "[]"
         }
 
-        if name.is_empty() { continue }
         for empty in [named, "{named}="] { expect is_refused_for(staff().get(empty), name) }
       }
 

@@ -10,7 +10,7 @@ import server/verbs { Verbs }
 import ./access { AccountId, Requester, Staff, Viewer }
 import ./accounts
 import ./charges { Line }
-import ./inputs { OfAccount, Paging }
+import ./inputs { NoFilter, NoQuery, OfAccount, Only, Paging }
 import ./pricing { Kind, Money, Service }
 
 pub fn add_routes(edit router: http.Router<Requester>) {
@@ -45,7 +45,19 @@ fn with_credits(viewer: Viewer) -> sql.Rows<Invoice> {
 // Any more wait for the next invoice, so that no backlog is too large to bill.
 const max_lines = 10_000
 
-fn issue_invoice(staff: Staff, edit tx: Tx, id: AccountId) -> Created<Invoice> {
+data NoFields is Json {}
+
+// An invoice can't be undone, so this refuses any option that a clerk might think that it has.
+fn issue_invoice(
+  staff: Staff,
+  edit tx: Tx,
+  id: AccountId,
+  _: NoQuery,
+  body: http.Later<http.Body>,
+  fields: http.Later<NoFields>,
+) -> Created<Invoice> {
+  if not body.read().bytes.is_empty() { _ = fields.read() }
+
   account = accounts.find(staff, edit tx, id)
   lines = tx.all<Line>("""
     select * from {access.lines(staff)} where account_id = {id} and status = 'pending'
@@ -70,7 +82,13 @@ fn issue_invoice(staff: Staff, edit tx: Tx, id: AccountId) -> Created<Invoice> {
   Created(invoice)
 }
 
-fn list_invoices(viewer: Viewer, edit tx: Tx, filter: OfAccount, paging: Paging) -> Page<Invoice> {
+fn list_invoices(
+  viewer: Viewer,
+  edit tx: Tx,
+  filter: OfAccount,
+  paging: Paging,
+  _: Only<OfAccount>,
+) -> Page<Invoice> {
   var rows = with_credits(viewer)
   if filter.account_id is some(id) { rows = rows.where("account_id = {id}") }
   tx.page<Invoice>(rows, "id", paging.page())
@@ -93,7 +111,13 @@ data Description is Json, Row {
 
 data DescribedLine is Json, Row { line: format.Flat<Line>, description: Description }
 
-fn list_lines(viewer: Viewer, edit tx: Tx, id: Int, paging: Paging) -> Page<DescribedLine> {
+fn list_lines(
+  viewer: Viewer,
+  edit tx: Tx,
+  id: Int,
+  paging: Paging,
+  _: Only<NoFilter>,
+) -> Page<DescribedLine> {
   invoice = show_invoice(viewer, edit tx, id)
   rows: sql.Rows<DescribedLine> = """
     select line.*, tracking_number, sender_id, shipped_at, kind, customs_entry, service,

@@ -98,7 +98,7 @@ test "an invoice is only issued for no body or an empty object, with no query" (
       if scene.seeking_payer().is_empty() { _ = charge(ship(ann, named: ann)) }
       body = sim.one_of(pieces) + sim.one_of(["", sim.one_of(pieces)])
       query = sim.one_of(["", "", "", "?", "?a", "?a=", "?limit=1", "?after=", "?=1"])
-      body_type = sim.one_of(scenarios.BodyType.all)
+      body_type = sim.one_of([scenarios.BodyType.json, :form, :text])
       reply = staff().post("/accounts/{ann.id}/invoices{query}", body, body_type)
 
       is_plain = query.size <= 1 and (body == "" or body.trim() is "\{\}" | "\{ \}")

@@ -9,7 +9,7 @@ import server/verbs { Verbs }
 import ./access { AccountId, ChargeId, Holder, RefusalId, Requester, Viewer }
 import ./billing { Verdict }
 import ./charges { Line }
-import ./inputs { OfAccount, Paging, Reason }
+import ./inputs { OfAccount, Only, Paging, Reason }
 import ./ledger
 import ./pricing { Money }
 
@@ -89,7 +89,13 @@ fn refuse_line(holder: Holder, edit tx: Tx, id: Int, new: NewRefusal) -> Created
   Created(refusal)
 }
 
-fn list_refusals(viewer: Viewer, edit tx: Tx, filter: OfAccount, paging: Paging) -> Page<Refusal> {
+fn list_refusals(
+  viewer: Viewer,
+  edit tx: Tx,
+  filter: OfAccount,
+  paging: Paging,
+  _: Only<OfAccount>,
+) -> Page<Refusal> {
   var rows = viewer.refusals()
   if filter.account_id is some(id) { rows = rows.where("account_id = {id}") }
   tx.page<Refusal>(rows, "id", paging.page())

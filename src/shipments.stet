@@ -8,7 +8,7 @@ import server/http { Created }
 import server/verbs { Verbs }
 import ./access { AccountId, Requester, ShipmentId, Staff }
 import ./accounts
-import ./inputs { Paging, Reference }
+import ./inputs { Only, Paging, Reference }
 import ./pricing { Grams, Kind }
 
 pub fn add_routes(edit router: http.Router<Requester>) {
@@ -107,7 +107,13 @@ fn add_shipment(staff: Staff, edit tx: Tx, new: NewShipment) -> Created<Shipment
 
 data Filter is http.Query { tracking_number: Reference? }
 
-fn list_shipments(staff: Staff, edit tx: Tx, filter: Filter, paging: Paging) -> Page<Shipment> {
+fn list_shipments(
+  staff: Staff,
+  edit tx: Tx,
+  filter: Filter,
+  paging: Paging,
+  _: Only<Filter>,
+) -> Page<Shipment> {
   var rows = access.shipments(staff)
   if filter.tracking_number is some(number) { rows = rows.where("tracking_number = {number}") }
   tx.page<Shipment>(rows, "id", paging.page())

@@ -8,7 +8,7 @@ import server/row
 import server/verbs { Verbs }
 import ./access { AccountId, Requester, Role, Staff }
 import ./accounts
-import ./inputs { Name, Paging }
+import ./inputs { Name, Only, Paging }
 
 pub fn add_routes(edit router: http.Router<Requester>) {
   router.change("POST /staff", add_staff)
@@ -55,7 +55,13 @@ data User is Json, Row {
 
 data Filter is http.Query { added_by: Int? }
 
-fn list_users(staff: Staff, edit tx: Tx, filter: Filter, paging: Paging) -> Page<User> {
+fn list_users(
+  staff: Staff,
+  edit tx: Tx,
+  filter: Filter,
+  paging: Paging,
+  _: Only<Filter>,
+) -> Page<User> {
   var rows: sql.Rows<User> = """
     select id, name, role, account_id, {access.is_revoked()} as revoked, added_by
     from {access.users(staff)}

@@ -4,7 +4,7 @@ import server/http
 import server/verbs { Verbs }
 import ./access { AccountId, Requester, Staff }
 import ./charges { Charge, Line, Trail }
-import ./inputs { Paging }
+import ./inputs { Only, Paging }
 
 pub fn add_routes(edit router: http.Router<Requester>) {
   router.query("GET /charges/seeking-payer", list_seeking_payer)
@@ -15,7 +15,13 @@ data Filter is http.Query { account_id: AccountId?, rebilled: Bool? }
 
 // Lists the charges that are on no invoice, and those that were rebilled to someone whose refusal
 // `billing.judge` would uphold now. The index line_seeking_payer has to match this condition.
-fn list_seeking_payer(staff: Staff, edit tx: Tx, filter: Filter, paging: Paging) -> Page<Trail> {
+fn list_seeking_payer(
+  staff: Staff,
+  edit tx: Tx,
+  filter: Filter,
+  paging: Paging,
+  _: Only<Filter>,
+) -> Page<Trail> {
   var lines = access.lines(staff).read_only().where("""
     status = 'pending'
     or (status = 'invoiced' and is_rebill and role <> 'sender' and authorization_id is null
