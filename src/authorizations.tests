@@ -2,7 +2,7 @@ import json
 import keys { KeyChecks }
 import sim
 import tasks
-import server/scenarios { wait }
+import server/scenarios { Reply, wait }
 import server/test_db
 import ./charges
 import ./scene {
@@ -230,6 +230,47 @@ test "a grant that races a revocation is either ended by it or dated after it" (
       ended_at = listed[at].revoked_at else panic("the grant still stands")
       new = listed.first_where(row => row.id == raced) else panic("the grant was lost")
       expect new.revoked_at == if new.granted_at <= ended_at { some(ended_at) } else { none }
+    }
+  })
+}
+
+// ## Revoking as a parcel is shipped
+
+fn time_at(reply: Reply, path: Str) -> Moment { json.decode<Moment>(reply.json_at(path)) }
+
+test "a parcel that's shipped while a revocation is held up is judged by the recorded times" {
+  is_at_commit = each(false, true)
+  with_server(() => {
+    (acme, cobalt) = acme_and_cobalt()
+    id = authorize(cobalt, :transport)
+    before = charge(ship(acme, named: cobalt, grams: 2500))
+    lock: Sql = if is_at_commit {
+      scene.commit_lock("standing_authorization")
+    } else {
+      "select id from standing_authorization for no key update"
+    }
+
+    (_, _, during) = tasks.all(
+      () => scene.hold(lock, 2100ms),
+      () => {
+        wait(100ms)
+        revoke_as(cobalt, id)
+      },
+      () => {
+        wait(400ms)
+        charge(ship(acme, named: cobalt, grams: 2500))
+      },
+    )
+
+    expect verdict_on_next_parcel(acme, cobalt) == "upheld"
+    expect refuse(cobalt, before).text_at("verdict") == "authorized"
+
+    shipped_at = time_at(staff().get("/charges/{during}"), "shipment.shipped_at")
+    if shipped_at < time_at(staff().get("/authorizations"), "items.0.revoked_at") {
+      expect refuse(cobalt, during).text_at("verdict") == "authorized"
+    } else {
+      expect refuse(cobalt, during).text_at("verdict") == "upheld"
+      expect scene.history(during)[1] == "{acme.id} sender 26.00 pending"
     }
   })
 }
