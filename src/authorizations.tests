@@ -274,3 +274,64 @@ test "a parcel that's shipped while a revocation is held up is judged by the rec
     }
   })
 }
+
+// Bo has authorized transport, as the named payer or as a receiver who's next in turn.
+type Billing = first | rebilled | corrected | restored
+
+// Ships a parcel, and ends by giving its charge a new line in this way.
+fn Billing.bill(self, ann: Customer, bo: Customer, cy: Customer) -> Int {
+  id = charge(ship(ann, named: if self == :rebilled { cy } else { bo }, receiver_id: bo.id))
+  match self {
+    :first => {}
+    :rebilled => _ = (issue(cy), refuse(cy, id))
+    :corrected => _ = scene.reweigh(id, 9000)
+    :restored => _ = (scene.void(id), scene.restore(id))
+  }
+
+  id
+}
+
+test "however billing overlaps a revocation, just the parcels shipped before revoked_at are covered" (
+  _seed: sim.Seed,
+) {
+  set_time_limit(2m)
+  with_server(() => {
+    (ann, bo, cy) = (open_account("ann"), open_account("bo"), open_account("cy"))
+    sender_id = sim.one_of([none, some(ann.id)])
+    like = List.filled_by(1 + Sim.below(2), _ => authorize(bo, :transport, sender_id))
+    lock: Sql = match Sim.below(6) {
+      0 => "lock table app_user"
+      1 => "lock table standing_authorization in share mode"
+      2 => "select id from standing_authorization for no key update"
+      3 => "select id from standing_authorization for update"
+      4 => scene.commit_lock("standing_authorization")
+      else => scene.commit_lock("line")
+    }
+
+    (_, (sent_at, answered_at), ids) = tasks.all(
+      () => scene.hold(lock, 10ms * Sim.below(40)),
+      () => {
+        wait(10ms * Sim.below(10))
+        began = Clock.now()
+        revoke_as(bo, sim.one_of(like))
+        (began, Clock.now())
+      },
+      () => List.filled_by(3, _ => {
+        wait(10ms * Sim.below(10))
+        sim.one_of(Billing.all).bill(ann, bo, cy)
+      }),
+    )
+
+    revoked_at = time_at(staff().get("/authorizations"), "items.0.revoked_at")
+    expect sent_at <= revoked_at <= answered_at
+    for id in ids {
+      trail = staff().get("/charges/{id}")
+      lines = json.decode<List<charges.Line>>(trail.json_at("lines"))
+      if time_at(trail, "shipment.shipped_at") < revoked_at {
+        expect lines.last()?.authorization_id == some(like[0])
+      } else {
+        expect lines.all(line => line.authorization_id is none)
+      }
+    }
+  })
+}
