@@ -18,6 +18,7 @@
    busy the service is.
 7. No other customer sees my invoices or rates, or refuses or authorizes anything in my name.
 8. When I end an authorization, no like grant that I had made by then covers a parcel shipped afterwards.
+   No line counts as authorized by a grant whose `revoked_at` is at or before its parcel's `shipped_at`.
 9. Revoking never changes whether a parcel that was shipped before it is covered, and never touches
    another account's authorizations.
 10. Staff can see who added each new user, and `revoked` is true exactly for those who've been shut out.
@@ -51,8 +52,9 @@
   like grant that an earlier release left standing still covers parcels until it's revoked itself.
 - A contract can't be backdated. Of two that start at the same moment, the one added later counts.
   An account's opening contract also covers parcels that were shipped before it was opened.
-- A line is priced once. A contract, grant or revocation that's still being saved at that moment
-  doesn't count for it, but does for the line that a correction or a restore adds.
+- A line is priced once. A contract or grant that's still being saved at that moment doesn't count for
+  it, but does for the line that a correction or a restore adds.
+- A line that an earlier release saved as authorized stays so, whatever its grant's `revoked_at`.
 - A waybill is never corrected. A new weight is the transport charge's alone, so the parcel's duty and
   handling lines show the declared one.
 - A correction with the wrong figure for its charge gets 400 even if the charge is void, and `void` comes

@@ -14,7 +14,8 @@ Postgres 14 or later has to be installed.
 
 That serves http://127.0.0.1:8080 on a development database. A built program takes its database from
 `DATABASE_URL`, its address from `HOST` and `PORT`, and the names that it answers to from `HOSTS`.
-Several copies can share a database. Stop any that are from before restores when you upgrade, since
+Several copies can share a database. Keep their clocks in step, since one copy's times are compared with
+another's. Stop any that are from before restores when you upgrade, since
 they'd misread a restored charge, or leave credits off invoices. Such a build won't start again on the upgraded database.
 
 In this example, run with the same `ADMIN_TOKEN` on an empty database, Acme ships a parcel on Cobalt's
@@ -87,6 +88,11 @@ spends waiting, for the database or for other work, doesn't count against the ho
   for another request. That takes about a third as many as the copy may open files (`ulimit -Hn`).
 - If a line is refused again while the first refusal is still waiting, whichever is saved first counts.
 
+### When a revocation takes effect
+Its `revoked_at` lies between the sending of the revocation and its answer. The grant covers the parcels that
+were shipped before then, and no others. If a parcel is shipped while the revocation is being saved, either
+may come first, and the recorded times say which did.
+
 ### Correcting, voiding and restoring
 **Staff: the payer reads your `reason`** if the correction or void withdraws a line from its invoice.
 Write it for that customer, and don't name another or its prices.
@@ -144,6 +150,7 @@ made. These aren't proved, but Postgres checks them:
 - A new line is for the next responsible party, or after a withdrawal for the same one, in the role that
   the waybill gives it. It has that account's contract and authorization as of the ship time, exactly that
   contract's price at the latest figure, and the right weight and `replaces`.
+- A grant can't be ended at or before the ship time of a parcel that has a line under it.
 - A new invoice has its account's deadline.
 - A new refusal has its line's account, charge and invoice, and the verdict that the waybill, the line's
   authorization and the deadline give. A line is `credited`, in full, exactly when its refusal was upheld,
@@ -157,7 +164,7 @@ made. These aren't proved, but Postgres checks them:
 - No waybill, charge, contract, invoice, refusal or correction is ever changed or deleted. A line can only
   be invoiced, and credited or withdrawn but never both, and an authorization can only be ended, once.
 
-Postgres takes the times in a new row or a revocation on trust, so only the service stops backdating.
+Postgres otherwise takes the times in a new row or a revocation on trust, so only the service stops backdating.
 It also takes a rate, a weight or a change to an account's days to refuse as given.
 The checks on a *new* row weren't run on those saved before their migrations.
 

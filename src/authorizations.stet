@@ -90,7 +90,8 @@ fn standing(
 }
 
 // Ends the grant and those like it. The rows stay, since they still cover the parcels that were
-// shipped while they stood.
+// shipped while they stood. If a later parcel is billed under one meanwhile, the trigger
+// `check_revocation` has this run again, or that billing.
 fn revoke(holder: Holder, edit tx: Tx, id: Int) {
   chosen = error.found(tx.find<Authorization>(holder.authorizations(), id))
   if chosen.revoked_at is not none { return }  // A late retry mustn't end a newer grant.

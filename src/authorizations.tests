@@ -266,12 +266,10 @@ test "a parcel that's shipped while a revocation is held up is judged by the rec
     expect refuse(cobalt, before).text_at("verdict") == "authorized"
 
     shipped_at = time_at(staff().get("/charges/{during}"), "shipment.shipped_at")
-    if shipped_at < time_at(staff().get("/authorizations"), "items.0.revoked_at") {
-      expect refuse(cobalt, during).text_at("verdict") == "authorized"
-    } else {
-      expect refuse(cobalt, during).text_at("verdict") == "upheld"
-      expect scene.history(during)[1] == "{acme.id} sender 26.00 pending"
-    }
+    is_covered = shipped_at < time_at(staff().get("/authorizations"), "items.0.revoked_at")
+    expect refuse(cobalt, during).text_at("verdict")
+      == if is_covered { "authorized" } else { "upheld" }
+    expect scene.history(during).has("{acme.id} sender 26.00 pending") == not is_covered
   })
 }
 

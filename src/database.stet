@@ -779,5 +779,38 @@ pub Migrations is db.Schema {
         end $$
         """,
     ),
+
+    // ## A revocation comes after every parcel that its grant has covered
+    // `check_new_line` keeps that rule if the line is saved second, and this if the revocation is.
+    // If they overlap, each reads what the other writes, so one is run again. This raises the code
+    // for such a conflict too, since running again gives the revocation a later date.
+    db.step(
+      "index_ship_times",
+      "create index concurrently if not exists shipment_by_time on shipment (shipped_at)",
+    ),
+    db.step(
+      "check_revocation",
+      """
+        create function check_revocation() returns trigger language plpgsql
+          set search_path from current set enable_seqscan = off set jit = off
+        as $$
+        declare
+          later bigint;
+        begin
+          for later in
+            select id from charge
+            where shipment_id = any(array(select id from shipment where shipped_at >= new.revoked_at))
+          loop
+            if new.id = any(array(select authorization_id from line where charge_id = later))
+            then raise serialization_failure using message = 'revoked_after_its_parcels'; end if;
+          end loop;
+          return null;
+        end $$;
+        create constraint trigger check_revocation after update on standing_authorization
+          deferrable initially deferred for each row
+          when (old.revoked_at is null and new.revoked_at is not null)
+          execute function check_revocation()
+        """,
+    ),
   ]
 }

@@ -320,6 +320,26 @@ test "an authorization is its own holder's, and can only be ended" {
   })
 }
 
+test "a grant can't end at or before the ship time of a parcel that it covered" {
+  with_server(() => {
+    (ann, bo) = (open_account("ann"), open_account("bo"))
+    _ = (authorize(bo, :transport), authorize(bo, :duty))
+    _ = charge(ship(ann, named: bo))
+    for (kind, lead, is_saved) in [
+      (Kind.transport, 1ms, false),
+      (Kind.transport, 0s, false),
+      (Kind.transport, -1us, true),
+      (Kind.duty, 1ms, true),
+    ] {
+      outcome = refusal_of("""
+        update standing_authorization set revoked_at = (select shipped_at from shipment) - {lead}
+        where kind = {kind}
+        """)
+      expect (outcome == "it was saved") == is_saved
+    }
+  })
+}
+
 // ## The trail of refusals
 
 data NewRefusal {
