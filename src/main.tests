@@ -3,7 +3,7 @@ import json
 import keys { KeyChecks }
 import server/access_test
 import server/request_search
-import server/scenarios { Reply, TestClient, served_routes }
+import server/scenarios { Reply, TestClient, anonymous, served_routes, set_peer, wait }
 import server/test_db
 import server/two_worlds
 import ./pricing { Kind, Money }
@@ -315,5 +315,22 @@ test "no holder can tell why a charge was restored, not even its payer" {
     }
 
     _ = (issue(cy), refuse(cy, id), issue(ann))
+  })
+}
+
+// ## Health
+
+test "the health check fails while the database is stopped, and says no more" {
+  with_server(() => {
+    expect anonymous().get("/healthz").body == "ok"
+
+    set_peer("sql", :down)
+    wait(5s)
+    reply = anonymous().get("/healthz")
+    expect reply.status() == 503 and reply.body == `{"error":"it can't be done now"}`
+
+    set_peer("sql", :ok)
+    wait(5s)
+    expect anonymous().get("/healthz").body == "ok"
   })
 }
