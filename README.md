@@ -78,7 +78,10 @@ A list has up to 100 `items`, or fewer with `limit`, and a `next` to pass as `af
 the first page. A parameter that isn't one of those or of the list's own filters gets 400, with its name in
 `field`, and so does an empty filter.
 
-Send an `idempotency-key` header to make a write safe to retry. Times are RFC 3339. `GET /healthz` needs no token.
+Send an `idempotency-key` header to make a write safe to retry. Times are RFC 3339.
+
+`GET /healthz` needs no token. It gives 200 `ok`, or 503 within 5 s of losing the database and until that's back.
+It makes a connection of its own each time, so leave Postgres four to spare for each copy, beyond its pool of 16.
 
 ### When a refusal is in time
 Its `refused_at` is when the service received it, and its verdict follows from that. Time that it then

@@ -5,6 +5,7 @@ import cores
 import keys
 import settings
 import system
+import tasks
 import server/config
 import server/db { Db }
 import server/http
@@ -32,7 +33,16 @@ fn add_routes(edit router: http.Router<Requester>) {
   refusals.add_routes(edit router)
   corrections.add_routes(edit router)
   worklist.add_routes(edit router)
-  router.health("/healthz", () => true)
+}
+
+// This makes a connection of its own, so it doesn't wait behind requests, or have to try each of
+// theirs after a failover. The library reuses its answer for 250 ms.
+fn can_reach(opened: db.Database) -> Bool {
+  with db.Pool = db.new_pool(), Db = opened {
+    _ = tasks.limit_waits(3s, () => db.one<Int>("select 1")) catch _ { return false }
+  }
+
+  true
 }
 
 // HOSTS lists the names that the server answers to, and DATABASE_URL names the database.
@@ -77,7 +87,10 @@ pub fn main() {
         http_config,
         request => access.sign_in(request, admin_token),
         http.json_errors,
-        add_routes,
+        router => {
+          add_routes(edit router)
+          router.health("/healthz", () => can_reach(opened))
+        },
       )
     }
   })

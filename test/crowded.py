@@ -2,7 +2,6 @@
 """A refusal arrives behind a crowd of requests that are all waiting for the database. It's dated as it
 arrives, or turned away if there's no room, but never dated after the wait."""
 import contextlib
-import http.client
 import json
 import os
 import resource
@@ -10,7 +9,7 @@ import subprocess
 import time
 from datetime import datetime
 
-from service import FIRST_PORT, call, open_account, running
+from service import call, connect, open_account, running
 
 CROWD = 900
 
@@ -22,10 +21,6 @@ def tokens_locked():
         print("begin; lock table app_user; \\echo locked", file=psql.stdin, flush=True)
         assert psql.stdout.readline() == "locked\n"
         yield
-
-
-def connect():
-    return http.client.HTTPConnection("127.0.0.1", FIRST_PORT, timeout=60)
 
 
 def begin(connection, method, path, token, size=0):

@@ -3,8 +3,10 @@
 some with the longest reason."""
 import os
 import subprocess
+import time
+from concurrent.futures import ThreadPoolExecutor
 
-from service import all_pages, at_once, call, open_account, running
+from service import all_pages, at_once, call, health, open_account, running
 
 FULL_INVOICE = 10_000
 POSTED = 500
@@ -45,7 +47,12 @@ with running(copies=1):
     copy_first_parcel(FULL_INVOICE + 1 - POSTED)
     assert len(all_pages("/charges/seeking-payer")) == FULL_INVOICE + 1
 
-    invoice = call("POST", f"/accounts/{payer}/invoices")
+    with ThreadPoolExecutor(1) as pool:
+        issuing = pool.submit(call, "POST", f"/accounts/{payer}/invoices")
+        while not issuing.done():
+            assert health() == (200, b"ok")
+            time.sleep(0.05)
+    invoice = issuing.result()
     assert invoice["total"] == FULL_INVOICE * HIGHEST_TRANSPORT
     overflow = call("POST", f"/accounts/{payer}/invoices")
     assert overflow["total"] == HIGHEST_TRANSPORT

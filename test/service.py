@@ -14,9 +14,19 @@ RATES = ["transport_base", "transport_per_kg", "dangerous_goods", "dry_ice", "ov
          "saturday_delivery"]
 
 
+def connect(copy=0):
+    return http.client.HTTPConnection("127.0.0.1", FIRST_PORT + copy, timeout=60)
+
+
+def health():
+    with contextlib.closing(connect()) as connection:
+        connection.request("GET", "/healthz")
+        reply = connection.getresponse()
+        return reply.status, reply.read()
+
+
 def send(method, path, body=None, token=STAFF, copy=0):
-    connection = http.client.HTTPConnection("127.0.0.1", FIRST_PORT + copy, timeout=60)
-    with contextlib.closing(connection):
+    with contextlib.closing(connect(copy)) as connection:
         headers = {"authorization": f"Bearer {token}", "content-type": "application/json"}
         connection.request(method, path, None if body is None else json.dumps(body), headers)
         reply = connection.getresponse()
