@@ -1,11 +1,5 @@
 # Notes
 
-## Open questions
-- Who should pay a restored charge that the named account had already refused? The ticket on restoring
-  bills "the account that the waybill names", but if that account's refusal was upheld, SPEC.md and rule 2
-  say that the charge never returns to it. The rule is kept: the charge goes back to the payer that it had
-  when it was voided. In every other case, that's the named account.
-
 ## Rules that must always hold
 1. Nobody is charged twice: a charge is live on only one invoice at a time.
 2. A charge never returns to a party whose refusal of it was upheld, even if it's voided and restored.

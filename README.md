@@ -83,6 +83,14 @@ Send an `idempotency-key` header to make a write safe to retry. Times are RFC 33
 `GET /healthz` needs no token. It gives 200 `ok`, or 503 within 5 s of losing the database and until that's back.
 It makes a connection of its own each time, so leave Postgres four to spare for each copy, beyond its pool of 16.
 
+### Limits that staff should know
+- **A mistyped sender, payer or number of days to refuse can't be put right,** and nor can a rate for parcels
+  that have already been shipped. Check them before you send them.
+- **Duty under another customs entry, or on another parcel, is a separate charge,** with its own refusals. So one
+  entry can be billed on two parcels, and duty that's recorded again can go to an account that refused it before.
+- **Many full invoices at once may get 503.** They're safe to send again.
+- **Paging may miss a row that's saved after the first page is read.**
+
 ### When a refusal is in time
 Its `refused_at` is when the service received it, and its verdict follows from that. Time that it then
 spends waiting, for the database or for other work, doesn't count against the holder. But:
@@ -127,9 +135,9 @@ and src/shipments.stet:
   its service's fee. The rates are the payer's, and a refuser's make no difference.
 - Those two decisions use the waybill's parties, the charge's kind and service, and the duty or weight as
   last corrected.
-- **Refusals.** One is upheld exactly when it's made by the deadline, and the line is neither the sender's
-  nor authorized. Any other verdict gives a true reason. A sender is never released, so there's always a
-  next payer.
+- **Refusals.** One is upheld exactly when the time noted for its arrival is no later than the deadline, and
+  the line is neither the sender's nor authorized. Noting that time is only tested. Any other verdict gives
+  a true reason. A sender is never released, so there's always a next payer.
 - A charge is sent on to the next payer exactly when a refusal is upheld. A withdrawn line gets no verdict.
 - **Corrections.** The new figure is priced for the present payer. If the price is the same, the line stays.
   If not, it's withdrawn, and one line is added for the same account at the new price.
@@ -177,7 +185,10 @@ replies and balances, the staff's list, the limits on input, and who may see and
 - compare the service with plain models, on 108 kinds of charge, and on generated runs that mix charges,
   invoices, refusals, corrections, voids and restores with new contracts, revocations and missed deadlines;
 - revoke among generated grants, billing a parcel from before and one from after, and race a revocation
-  with a like grant;
+  with a like grant, and with each way of billing, held up at generated points;
+- hold a refusal up at each step from its token to its commit, and behind 900 other requests;
+- send every list other lists' filters and empty ones, and ask for invoices with generated bodies and queries;
+- ask the health check while the database is stopped, silent or busy, and during a full invoice;
 - race callers and two real copies, and inject crashes and lost replies into recording a charge, issuing
   an invoice, refusing a line, and correcting or restoring a charge;
 - race a correction with a refusal, an invoice, a void and another correction, and a restore with an
