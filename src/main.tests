@@ -19,7 +19,7 @@ with scenarios
 with Keys, KeyChecks = scene.fake_keys()
 
 // ## A model
-// It's written from NOTES.md, and calls none of the service's code. Ann sends every parcel.
+// It follows README.md, and calls none of the service's code. Ann sends every parcel.
 
 table Who | transport: Money | dry_ice: Money {
   ann     | 12.00            | 1.00

@@ -1,5 +1,5 @@
 // Takes generated steps in the service and in a plain model, and compares them. The model is
-// written from NOTES.md, and calls none of the service's code.
+// written from README.md and NOTES.md, and calls none of the service's code.
 import json { Json }
 import keys { KeyChecks }
 import sim
