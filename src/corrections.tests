@@ -122,6 +122,23 @@ test "a weight that costs the payer the same leaves its line, and counts for the
   })
 }
 
+test "a weight can be corrected back to the declared one, and a null duty counts as left out" {
+  with_server(() => {
+    (acme, cobalt) = acme_and_cobalt()
+    id = charge(parcel(acme, named: cobalt))
+    heavier = `{"reason":"Reweighed","weight_grams":4200,"duty_paid":null}`
+    expect staff().post("/charges/{id}/corrections", heavier).status() == 201
+
+    trail = reweigh(id, 2500)
+    expect trail.status() == 201 and trail.int_at("weight_grams") == 2500
+    expect history(id) == [
+      "{cobalt.id} third_party 18.00 withdrawn",
+      "{cobalt.id} third_party 22.00 withdrawn",
+      "{cobalt.id} third_party 18.00 pending",
+    ]
+  })
+}
+
 test "a corrected line can be refused by its own deadline, though the old one was missed" {
   with_server(() => {
     (acme, cobalt) = acme_and_cobalt()
@@ -313,6 +330,60 @@ test "restored transport is at its latest weight, under the contract that it was
     // The next payer's line is at that weight too.
     _ = refuse(cobalt, id)
     expect history(id)[3..] == ["{acme.id} sender 30.00 pending"]
+  })
+}
+
+test "a weight that left its line standing outlasts a void and a restore" {
+  with_server(() => {
+    (acme, delta) = (acme_and_cobalt().0, scene.open_account("Delta", 25, per_kg: 0))
+    id = charge(parcel(acme, named: delta))
+    _ = (issue(delta), reweigh(id, 4200))
+
+    trail = void(id)
+    expect trail.json_at("void") == "true" and trail.int_at("weight_grams") == 4200
+    expect trail.int_at("corrections.size") == 2
+    expect [0, 1].map(at => trail.json_at("corrections.{at}.credit")) == ["0.00", "25.00"]
+    expect restore(id).json_at("void") == "false"
+
+    lines = lines_of(delta, issue(delta).int_at("id"))
+    expect lines.int_at("items.size") == 1 and lines.json_at("items.0.amount") == "25.00"
+    expect lines.int_at("items.0.description.weight_grams") == 4200
+    expect lines.int_at("items.0.replaces") == trail.int_at("lines.0.id")
+    expect conflict(reweigh(id, 4200)) == "unchanged"
+  })
+}
+
+test "a corrected and restored charge is still covered by the grant that it was shipped under" {
+  with_server(() => {
+    (acme, cobalt) = acme_and_cobalt()
+    granted = scene.authorize(cobalt, :transport)
+    id = charge(parcel(acme, named: cobalt))
+    expect cobalt.holder.delete("/authorizations/{granted}").status() == 204
+    _ = (reweigh(id, 4200), void(id), restore(id))
+
+    expect issue(cobalt).json_at("total") == "22.00"
+    refusal = refuse(cobalt, id)
+    expect refusal.text_at("verdict") == "authorized" and refusal.json_at("credit") == "0.00"
+  })
+}
+
+test "a void that's repeated under its key after a restore gets its first reply, and does nothing" {
+  with_server(() => {
+    (acme, cobalt) = acme_and_cobalt()
+    id = charge(parcel(acme, named: cobalt))
+    _ = issue(cobalt)
+
+    (path, body) = ("/charges/{id}/void", `{"reason":"Never happened"}`)
+    clerk = staff().with_header("idempotency-key", "k")
+    first = clerk.post(path, body)
+    _ = restore(id)
+    repeat = clerk.post(path, body)
+    expect repeat.status() == 201 and repeat.body == first.body
+
+    trail = staff().get("/charges/{id}")
+    expect trail.json_at("void") == "false" and trail.int_at("corrections.size") == 2
+    expect history(id)[1..] == ["{cobalt.id} third_party 18.00 pending"]
+    expect sums(cobalt, 1) == ["18.00", "18.00", "0.00"]
   })
 }
 

@@ -140,6 +140,17 @@ test "a list refuses a misspelt or empty filter" {
   })
 }
 
+test "a list refuses a repeated or garbled filter, and an empty limit" {
+  with_server(() => {
+    _ = invoice_both()
+    for query in ["account_id=1&account_id=2", "account_id=x"] {
+      expect is_refused_for(staff().get("/invoices?{query}"), "account_id")
+    }
+
+    expect is_refused_for(staff().get("/invoices?limit="), "limit")
+  })
+}
+
 // From README.md, with a value that no row has. Any other list has no filters.
 const filters: List<(Text, Text, Text)> = [
   ("/users", "added_by", "99"),

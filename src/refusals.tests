@@ -33,6 +33,19 @@ test "an upheld refusal credits the first invoice, and rebills at the next payer
   })
 }
 
+test "a free line is invoiced, and can be refused like any other" {
+  with_server(() => {
+    (acme, delta) = (scene.acme_and_cobalt().0, open_account("Delta", 0, per_kg: 0))
+    id = charge(ship(acme, named: delta, grams: 2500))
+    invoice = issue(delta)
+    expect invoice.status() == 201 and invoice.json_at("total") == "0.00"
+
+    refusal = refuse(delta, id)
+    expect refusal.text_at("verdict") == "upheld" and refusal.json_at("credit") == "0.00"
+    expect history(id)[1..] == ["{acme.id} sender 26.00 pending"]
+  })
+}
+
 test "duty passes unchanged from third party to receiver to sender, and stays there" {
   with_server(() => {
     (ann, bo, cy) = (open_account("ann", 10), open_account("bo", 20), open_account("cy", 30))

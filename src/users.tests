@@ -33,6 +33,15 @@ test "a holder can't add users, and is shut out once its token is revoked" {
   })
 }
 
+test "the admin's token can't be revoked, and another's only once" {
+  with_server(() => {
+    clerk = client_of(staff().post("/staff", `{"name":"Clerk"}`))
+    expect clerk.delete("/users/1/token").status() == 404
+    expect staff().get("/users").json_at("items.0.revoked") == "false"
+    for status in [204, 404] { expect staff().delete("/users/2/token").status() == status }
+  })
+}
+
 // Returns the status of the user's request, whose body is still arriving when staff revoke its
 // token.
 fn status_if_revoked_midway(user: Reply, method: Str, path: Str) -> Int {

@@ -57,3 +57,16 @@ test "the list can be narrowed and paged" {
     expect scene.seeking_payer("after={next}") == [fresh]
   })
 }
+
+test "a charge has to match both filters" {
+  with_server(() => {
+    (acme, cobalt) = scene.acme_and_cobalt()
+    refused = charge(ship(acme, named: cobalt))
+    _ = (issue(cobalt), refuse(cobalt, refused))
+    (own, _) = (charge(ship(acme, named: acme)), charge(ship(acme, named: cobalt)))
+
+    expect scene.seeking_payer("account_id={acme.id}&rebilled=true") == [refused]
+    expect scene.seeking_payer("account_id={acme.id}&rebilled=false") == [own]
+    expect scene.seeking_payer("account_id={cobalt.id}&rebilled=true").is_empty()
+  })
+}
