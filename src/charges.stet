@@ -1,20 +1,18 @@
 // Staff record what a parcel is charged for, and follow each charge from payer to payer.
 import error
-import format
 import json { Json }
 import sql { Row }
 import server/db { Page, Tx }
 import server/http { Created }
 import server/row_ids
 import server/verbs { Verbs }
-import ./access { AccountId, ChargeId, Corrections, Requester, ShipmentId, Staff }
+import ./access { AccountId, ChargeId, Requester, ShipmentId, Staff }
 import ./billing { PayerRole }
-import ./corrections { Correction }
 import ./inputs { NoFilter, Only, Paging, Reference }
 import ./ledger
 import ./pricing { DutyPaid, Grams, Item, Kind, Money, Service }
-import ./refusals { Refusal }
 import ./shipments { Shipment }
+import ./trails { Trail }
 
 pub fn add_routes(edit router: http.Router<Requester>) {
   router.change("POST /shipments/:id/charges", add_charge)
@@ -42,39 +40,6 @@ pub fn Charge.item(self, figure: Figure) -> Item {
   }
 }
 
-// The charge's row and its waybill never change, so they have the figure before any correction.
-fn Charge.first_figure(self, shipment: Shipment) -> Figure {
-  if @kind == :transport { return Figure { weight_grams: shipment.weight_grams } }
-  Figure { duty_paid: @duty_paid }
-}
-
-pub fn latest_figure(
-  edit tx: Tx,
-  corrections: sql.Rows<Corrections>,
-  charge: Charge,
-  shipment: Shipment,
-) -> Figure {
-  // It's the last correction that was found, or else what the charge and its waybill say.
-  claim if succeeds {
-    any Tx.all<Figure> returned found {
-      if found.last() is some(latest) {
-        result == latest
-      } else if charge.kind == :transport {
-        result.weight_grams == some(shipment.weight_grams)
-      } else {
-        result.duty_paid == charge.duty_paid and result.weight_grams is none
-      }
-    }
-  }
-
-  // Asking Postgres for just the last would let it walk the whole table in that order.
-  corrected = tx.all<Figure>("""
-    select duty_paid, weight_grams from {corrections}
-    where charge_id = {charge.id} and not (void or restored) order by id
-    """)
-  corrected.last() else charge.first_figure(shipment)
-}
-
 // A pending line waits for its account's next invoice. A credited one's refusal was upheld. Staff
 // took back a withdrawn one, before or after it was invoiced, and that releases nobody.
 pub type LineStatus = pending | invoiced | credited | withdrawn
@@ -99,53 +64,6 @@ pub data Line is Row {
 pub Line is Json { skip is_rebill }
 pub Line is row_ids.Searchable
 
-// A charge at its latest figure, and all that has happened to it, oldest first. Unless it's void,
-// the last line is its present payer's.
-pub data Trail is Json {
-  charge: format.Flat<Charge>,
-  weight_grams: Grams?,
-  void: Bool,
-  shipment: Shipment,
-  lines: List<Line>,
-  refusals: List<Refusal>,
-  corrections: List<Correction>,
-}
-
-pub fn trails(staff: Staff, edit tx: Tx, charges: [Charge]) -> List<Trail> {
-  ids = charges.map(charge => charge.id)
-  lines =
-    tx.all<Line>("select * from {access.lines(staff)} where charge_id = any({ids}) order by id")
-  refusals = tx.all<Refusal>(
-    "select * from {access.refusals(staff)} where charge_id = any({ids}) order by id"
-  )
-
-  corrections = tx.all<Correction>(
-    "select * from {access.corrections(staff)} where charge_id = any({ids}) order by id"
-  )
-
-  shipment_ids = charges.map(charge => charge.shipment_id)
-  parcels =
-    tx.all<Shipment>("select * from {access.shipments(staff)} where id = any({shipment_ids})")
-
-  charges.map(charge => {
-    shipment = parcels.first_where(parcel => parcel.id == charge.shipment_id)
-      else panic("a foreign key gives each charge a shipment")
-    own = corrections.filter(correction => correction.charge_id == charge.id)
-    figure = own.last_where(
-      correction => not (correction.void or correction.restored)
-    )?.figure.value else charge.first_figure(shipment)
-    Trail {
-      charge: format.Flat(Charge { ..charge, duty_paid: figure.duty_paid }),
-      weight_grams: figure.weight_grams,
-      void: own.count(correction => correction.void) > own.count(correction => correction.restored),
-      shipment,
-      lines: lines.filter(line => line.charge_id == charge.id),
-      refusals: refusals.filter(refusal => refusal.charge_id == charge.id),
-      corrections: own,
-    }
-  })
-}
-
 data NewDuty { duty_paid: DutyPaid, customs_entry: Reference }
 data NewHandling { service: Service }
 type NewCharge = transport | duty(NewDuty) | handling(NewHandling)
@@ -169,7 +87,7 @@ fn add_charge(staff: Staff, edit tx: Tx, id: ShipmentId, new: NewCharge) -> Crea
     else fail error.conflict("the parcel already has that charge", code: "duplicate_charge")
 
   ledger.place(edit tx, charge.id)
-  Created(trails(staff, edit tx, [charge])[0])
+  Created(trails.of(staff, edit tx, charge))
 }
 
 fn list_charges(
@@ -182,10 +100,10 @@ fn list_charges(
   shipment = error.found(tx.find<Shipment>(access.shipments(staff), id))
   rows = access.charges(staff).where("shipment_id = {shipment.id}")
   page = tx.page<Charge>(rows, "id", paging.page())
-  Page { items: trails(staff, edit tx, page.items), next: page.next }
+  Page { items: trails.of_each(staff, edit tx, page.items), next: page.next }
 }
 
 fn show_charge(staff: Staff, edit tx: Tx, id: ChargeId) -> Trail {
   charge = error.found(tx.find<Charge>(access.charges(staff), id))
-  trails(staff, edit tx, [charge])[0]
+  trails.of(staff, edit tx, charge)
 }

@@ -8,11 +8,13 @@ import server/http { Created }
 import server/row
 import server/verbs { Verbs }
 import ./access { AccountId, ChargeId, CorrectionId, Requester, Staff, Viewer }
-import ./charges { Charge, Figure, Line, Trail }
+import ./charge_state { Change, SavedChange, Status }
+import ./charges { Charge, Figure, Line }
 import ./inputs { OfAccount, Only, Paging, Reason }
 import ./ledger
 import ./pricing { DutyPaid, Grams, Kind, Money }
 import ./shipments { Shipment }
+import ./trails { Trail }
 
 pub fn add_routes(edit router: http.Router<Requester>) {
   router.change("POST /charges/:id/corrections", correct_charge)
@@ -26,9 +28,7 @@ pub data Correction is Json, Row {
   id: CorrectionId,
   charge_id: ChargeId,
   reason: Text,
-  void: Bool,
-  restored: Bool = false,
-  figure: format.Flat<Figure>,
+  change: format.Flat<SavedChange>,
   corrected_at: Moment,
   corrected_by: Int,
   line_id: Int,
@@ -66,14 +66,13 @@ fn correct_charge(staff: Staff, edit tx: Tx, id: ChargeId, new: NewCorrection) -
   line = present_line(staff, edit tx, id)
   shipment = row.required(tx.find<Shipment>(access.shipments(staff), charge.shipment_id))
   figure = Figure { duty_paid: new.duty_paid, weight_grams: new.weight_grams }
-  earlier = access.corrections(staff).read_only()
-  if figure == charges.latest_figure(edit tx, earlier, charge, shipment) {
+  if figure == ledger.latest_figure(edit tx, charge, shipment) {
     fail error.conflict("the charge already has that figure", code: "unchanged")
   }
 
   withdrew = ledger.reprice(edit tx, line, charge, shipment, figure)
   record(staff, edit tx, line, new.reason, :figure(figure), withdrew)
-  Created(charges.trails(staff, edit tx, [charge])[0])
+  Created(trails.of(staff, edit tx, charge))
 }
 
 data JustReason is Json { reason: Reason }
@@ -83,7 +82,7 @@ fn void_charge(staff: Staff, edit tx: Tx, id: ChargeId, new: JustReason) -> Crea
   line = present_line(staff, edit tx, id)
   ledger.withdraw(edit tx, line)
   record(staff, edit tx, line, new.reason, change: :void, withdrew: true)
-  Created(charges.trails(staff, edit tx, [charge])[0])
+  Created(trails.of(staff, edit tx, charge))
 }
 
 fn restore_charge(staff: Staff, edit tx: Tx, id: ChargeId, new: JustReason) -> Created<Trail> {
@@ -94,25 +93,18 @@ fn restore_charge(staff: Staff, edit tx: Tx, id: ChargeId, new: JustReason) -> C
   }
 
   charge = error.found(tx.find<Charge>(access.charges(staff), id))
+  :void(withdrawn) = status_of(staff, edit tx, id)
+    else fail error.conflict("that charge isn't void", code: "not_void")
 
-  // A correction follows the line that it withdraws with another, and only a void doesn't.
-  lines = tx.all<Line>("select * from {access.lines(staff)} where charge_id = {id} order by id")
-  last = lines.last() else panic("a charge is recorded with its first line")
-  if last.status != :withdrawn {
-    fail error.conflict("that charge isn't void", code: "not_void")
-  }
-
-  ledger.reinstate(edit tx, last, charge)
+  ledger.reinstate(edit tx, withdrawn, charge)
   added = present_line(staff, edit tx, id)
   record(staff, edit tx, added, new.reason, change: :restore, withdrew: false)
-  Created(charges.trails(staff, edit tx, [charge])[0])
+  Created(trails.of(staff, edit tx, charge))
 }
-
-type Change = figure(Figure) | void | restore
 
 // Saves the correction, and with it any credit.
 fn record(staff: Staff, edit tx: Tx, line: Line, reason: Str, change: Change, withdrew: Bool) {
-  figure = if change is :figure(given) { given } else { Figure {} }
+  SavedChange { void, restored, figure } = change.saved()
   invoice_id = if withdrew { line.invoice_id } else { none }
   credit: Money = if invoice_id is none { 0 } else { line.amount }
   tx.execute("""
@@ -120,18 +112,22 @@ fn record(staff: Staff, edit tx: Tx, line: Line, reason: Str, change: Change, wi
       charge_id, reason, void, restored, duty_paid, weight_grams, corrected_at, corrected_by,
       line_id, account_id, withdrew, credit, invoice_id)
     values (
-      {line.charge_id}, {reason}, {change is :void}, {change is :restore},
-      {figure.duty_paid}, {figure.weight_grams}, {Clock.now()}, {staff.user_id},
+      {line.charge_id}, {reason}, {void}, {restored},
+      {figure.value.duty_paid}, {figure.value.weight_grams}, {Clock.now()}, {staff.user_id},
       {line.id}, {line.account_id}, {withdrew}, {credit}, {invoice_id})
     """)
 }
 
-// A rule of the database's gives a charge a live line exactly when it isn't void.
+fn status_of(staff: Staff, edit tx: Tx, id: ChargeId) -> Status {
+  charge_state.status(
+    tx.all<Line>("select * from {access.lines(staff)} where charge_id = {id} order by id")
+  )
+}
+
 fn present_line(staff: Staff, edit tx: Tx, id: ChargeId) -> Line {
-  tx.one<Line>("""
-    select * from {access.lines(staff)} where charge_id = {id} and status in ('pending', 'invoiced')
-    """)
-    else fail error.conflict("that charge is void", code: "void")
+  :live(line) =
+    status_of(staff, edit tx, id) else fail error.conflict("that charge is void", code: "void")
+  line
 }
 
 fn list_corrections(

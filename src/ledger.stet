@@ -5,6 +5,7 @@ import server/db { Tx }
 import server/row
 import ./access { AccountId, ChargeId }
 import ./billing { Bill, Party }
+import ./charge_state { SavedChange }
 import ./charges { Charge, Figure, Line }
 import ./contracts { Contract }
 import ./pricing { Grams, Kind, Money, Rates }
@@ -36,7 +37,7 @@ pub fn place(edit tx: Tx, id: ChargeId) {
   claim before billing.next_bill(given, _) {
     any Tx.find<Charge> returned some(saved) {
       any Tx.find<Shipment> returned some(waybill) {
-        any charges.latest_figure returned latest { describes(given, saved, latest, waybill) }
+        any latest_figure returned latest { describes(given, saved, latest, waybill) }
       }
     }
   }
@@ -44,7 +45,7 @@ pub fn place(edit tx: Tx, id: ChargeId) {
   books = access.books()
   charge = row.required(tx.find<Charge>(books.charges(), id))
   shipment = row.required(tx.find<Shipment>(books.shipments(), charge.shipment_id))
-  figure = charges.latest_figure(edit tx, books.corrections(), charge, shipment)
+  figure = latest_figure(edit tx, charge, shipment)
   released = tx.all<AccountId>(
     "select account_id from {books.lines()} where charge_id = {id} and status = 'credited'"
   )
@@ -127,7 +128,7 @@ pub fn reinstate(edit tx: Tx, line: Line, charge: Charge) {
       and (bill.payer.account_id, bill.role, is_rebill)
         == (line.account_id, line.role, line.is_rebill)
       and (any party returned found { bill.payer == found })
-      and (any charges.latest_figure returned latest {
+      and (any latest_figure returned latest {
         is_price_at(bill.amount, charge.kind, latest, bill.payer.rates)
       })
       and if charge.kind == :handling and charge.service is some(service) {
@@ -141,7 +142,7 @@ pub fn reinstate(edit tx: Tx, line: Line, charge: Charge) {
 
   books = access.books()
   shipment = row.required(tx.find<Shipment>(books.shipments(), charge.shipment_id))
-  figure = charges.latest_figure(edit tx, books.corrections(), charge, shipment)
+  figure = latest_figure(edit tx, charge, shipment)
 
   // This is the account that the waybill names, unless its refusal was upheld. A restore mustn't
   // undo that.
@@ -150,6 +151,20 @@ pub fn reinstate(edit tx: Tx, line: Line, charge: Charge) {
   amount = pricing.price(charge.item(figure), weight, payer.rates)
   bill = Bill { payer, role: line.role, amount }
   add_line(edit tx, charge.id, bill, weight, line.is_rebill, last_invoiced(line))
+}
+
+pub fn latest_figure(edit tx: Tx, charge: Charge, shipment: Shipment) -> Figure {
+  claim if succeeds {
+    any Tx.all<SavedChange> returned found {
+      result == charge_state.latest_figure(charge, shipment, found)
+    }
+  }
+
+  changes = tx.all<SavedChange>("""
+    select void, restored, duty_paid, weight_grams from {access.books().corrections()}
+    where charge_id = {charge.id} order by id
+    """)
+  charge_state.latest_figure(charge, shipment, changes)
 }
 
 // What the account's next line for this charge `replaces`.

@@ -3,8 +3,9 @@ import server/db { Page, Tx }
 import server/http
 import server/verbs { Verbs }
 import ./access { AccountId, Requester, Staff }
-import ./charges { Charge, Line, Trail }
+import ./charges { Charge, Line }
 import ./inputs { Only, Paging }
+import ./trails { Trail }
 
 pub fn add_routes(edit router: http.Router<Requester>) {
   router.query("GET /charges/seeking-payer", list_seeking_payer)
@@ -35,5 +36,5 @@ fn list_seeking_payer(
   page = tx.page<Line>(lines, "charge_id", paging.page())
   ids = page.items.map(line => line.charge_id)
   found = tx.all<Charge>("select * from {access.charges(staff)} where id = any({ids}) order by id")
-  Page { items: charges.trails(staff, edit tx, found), next: page.next }
+  Page { items: trails.of_each(staff, edit tx, found), next: page.next }
 }
