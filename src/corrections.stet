@@ -5,7 +5,6 @@ import json { Json }
 import sql { Row }
 import server/db { Page, Tx }
 import server/http { Created }
-import server/row
 import server/verbs { Verbs }
 import ./access { AccountId, ChargeId, CorrectionId, Requester, Staff, Viewer }
 import ./charge_state { Change, SavedChange, Status }
@@ -13,7 +12,6 @@ import ./charges { Charge, Figure, Line }
 import ./inputs { OfAccount, Only, Paging, Reason }
 import ./ledger
 import ./pricing { DutyPaid, Grams, Kind, Money }
-import ./shipments { Shipment }
 import ./trails { Trail }
 
 pub fn add_routes(edit router: http.Router<Requester>) {
@@ -52,8 +50,9 @@ fn correct_charge(staff: Staff, edit tx: Tx, id: ChargeId, new: NewCorrection) -
     saved is :figure(given)
       and given == Figure { duty_paid: new.duty_paid, weight_grams: new.weight_grams }
       and (any present_line returned present { recorded == present })
-      and any ledger.reprice(_, repriced, _, _, priced_by) returned outcome {
-        (repriced, priced_by, outcome) == (recorded, given, was_withdrawn)
+      and any ledger.reprice(_, repriced, _, priced_by) returned outcome {
+        (repriced, priced_by) == (recorded, given)
+          and outcome == if was_withdrawn { :replaced } else { :same_price }
       }
   }
 
@@ -64,13 +63,13 @@ fn correct_charge(staff: Staff, edit tx: Tx, id: ChargeId, new: NewCorrection) -
   )
 
   line = present_line(staff, edit tx, id)
-  shipment = row.required(tx.find<Shipment>(access.shipments(staff), charge.shipment_id))
   figure = Figure { duty_paid: new.duty_paid, weight_grams: new.weight_grams }
-  if figure == ledger.latest_figure(edit tx, charge, shipment) {
-    fail error.conflict("the charge already has that figure", code: "unchanged")
+  withdrew = match ledger.reprice(edit tx, line, charge, figure) {
+    :same_figure => fail error.conflict("the charge already has that figure", code: "unchanged")
+    :same_price => false
+    :replaced => true
   }
 
-  withdrew = ledger.reprice(edit tx, line, charge, shipment, figure)
   record(staff, edit tx, line, new.reason, :figure(figure), withdrew)
   Created(trails.of(staff, edit tx, charge))
 }
