@@ -46,6 +46,16 @@ pub Viewer is verbs.Caller<Requester> {
   }
 }
 
+// Returns all of the rows for staff. For a holder, `is_own` picks out those of its account.
+fn Viewer.narrow<T>(
+  self,
+  rows: sql.Writable<T, sql.Everyone>,
+  is_own: fn(AccountId) -> sql.Where<T>,
+) -> sql.Rows<T> {
+  account_id = @only_account else return rows.read_only()
+  rows.read_only().where(is_own(account_id))
+}
+
 // Someone who acts for a customer's account. A staff token is refused, though staff do see the
 // token of a holder whom they add. `received_at` is from before the request waited for anything.
 pub check Holder { pub user_id: Int, pub account_id: AccountId, pub received_at: Moment }
@@ -130,10 +140,7 @@ pub Accounts is row_ids.Table {
 
 pub fn accounts(_: Staff) -> sql.Writable<Accounts, sql.Everyone> { Accounts.rows() }
 
-pub fn Viewer.accounts(self) -> sql.Rows<Accounts> {
-  rows = Accounts.rows().read_only()
-  if @only_account is some(id) { rows.where("id = {id}") } else { rows }
-}
+pub fn Viewer.accounts(self) -> sql.Rows<Accounts> { @narrow(Accounts.rows(), id => "id = {id}") }
 
 // Account numbers aren't secret, since customers give them to each other for waybills.
 pub fn has_account(edit tx: Tx, id: AccountId) -> Bool {
@@ -148,8 +155,7 @@ Contracts is tables.Shared { name = "contract" }
 pub fn contracts(_: Staff) -> sql.Writable<Contracts, sql.Everyone> { Contracts.rows() }
 
 pub fn Viewer.contracts(self) -> sql.Rows<Contracts> {
-  rows = Contracts.rows().read_only()
-  if @only_account is some(id) { rows.where("account_id = {id}") } else { rows }
+  @narrow(Contracts.rows(), id => "account_id = {id}")
 }
 
 // ## Standing authorizations
@@ -162,8 +168,7 @@ pub fn Holder.authorizations(self) -> sql.Writable<Authorizations, sql.Everyone>
 }
 
 pub fn Viewer.authorizations(self) -> sql.Rows<Authorizations> {
-  rows = Authorizations.rows().read_only()
-  if @only_account is some(id) { rows.where("account_id = {id}") } else { rows }
+  @narrow(Authorizations.rows(), id => "account_id = {id}")
 }
 
 // ## Shipments
@@ -200,10 +205,7 @@ pub fn Holder.lines(self) -> sql.Writable<Lines, sql.Everyone> {
   Lines.rows().restrict_to("account_id = {@account_id}")
 }
 
-pub fn Viewer.lines(self) -> sql.Rows<Lines> {
-  rows = Lines.rows().read_only()
-  if @only_account is some(id) { rows.where("account_id = {id}") } else { rows }
-}
+pub fn Viewer.lines(self) -> sql.Rows<Lines> { @narrow(Lines.rows(), id => "account_id = {id}") }
 
 // A holder reaches a charge, and its shipment, only by having been billed for it.
 pub fn Viewer.charges(self) -> sql.Rows<Charges> {
@@ -230,8 +232,7 @@ pub fn Holder.invoices(self) -> sql.Rows<Invoices> {
 }
 
 pub fn Viewer.invoices(self) -> sql.Rows<Invoices> {
-  rows = Invoices.rows().read_only()
-  if @only_account is some(id) { rows.where("account_id = {id}") } else { rows }
+  @narrow(Invoices.rows(), id => "account_id = {id}")
 }
 
 // ## Refusals
@@ -252,8 +253,7 @@ pub fn Holder.refusals(self) -> sql.Writable<Refusals, sql.Everyone> {
 }
 
 pub fn Viewer.refusals(self) -> sql.Rows<Refusals> {
-  rows = Refusals.rows().read_only()
-  if @only_account is some(id) { rows.where("account_id = {id}") } else { rows }
+  @narrow(Refusals.rows(), id => "account_id = {id}")
 }
 
 // ## Corrections
@@ -271,9 +271,7 @@ pub fn corrections(_: Staff) -> sql.Writable<Corrections, sql.Everyone> { Correc
 
 // A holder sees only those that withdrew a line from its own invoices.
 pub fn Viewer.corrections(self) -> sql.Rows<Corrections> {
-  rows = Corrections.rows().read_only()
-  id = @only_account else return rows
-  rows.where("account_id = {id} and invoice_id is not null")
+  @narrow(Corrections.rows(), id => "account_id = {id} and invoice_id is not null")
 }
 
 // ## The carrier's books

@@ -8,7 +8,7 @@ import server/row
 import server/verbs { Verbs }
 import ./access { AccountId, Requester, Staff, Viewer }
 import ./contracts
-import ./inputs { Name, NoFilter, Only, Paging }
+import ./inputs { Name, NoFilter, Paging }
 import ./pricing { Rates }
 
 pub fn add_routes(edit router: http.Router<Requester>) {
@@ -37,6 +37,11 @@ fn add_account(staff: Staff, edit tx: Tx, new: NewAccount) -> Created<Account> {
   Created(account)
 }
 
-fn list_accounts(viewer: Viewer, edit tx: Tx, paging: Paging, _: Only<NoFilter>) -> Page<Account> {
-  tx.page<Account>(viewer.accounts(), "id", paging.page())
+fn list_accounts(
+  viewer: Viewer,
+  edit tx: Tx,
+  paging: Paging,
+  request: http.Request,
+) -> Page<Account> {
+  tx.page<Account>(viewer.accounts(), "id", paging.page(NoFilter {}, request))
 }

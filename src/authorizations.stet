@@ -7,7 +7,7 @@ import server/http { Created }
 import server/row
 import server/verbs { Verbs }
 import ./access { AccountId, Authorizations, Holder, Requester, Viewer }
-import ./inputs { OfAccount, Only, Paging }
+import ./inputs { OfAccount, Paging }
 import ./pricing { Kind }
 
 pub fn add_routes(edit router: http.Router<Requester>) {
@@ -105,9 +105,7 @@ fn list_authorizations(
   edit tx: Tx,
   filter: OfAccount,
   paging: Paging,
-  _: Only<OfAccount>,
+  request: http.Request,
 ) -> Page<Authorization> {
-  var rows = viewer.authorizations()
-  if filter.account_id is some(id) { rows = rows.where("account_id = {id}") }
-  tx.page<Authorization>(rows, "id", paging.page())
+  filter.list(edit tx, viewer.authorizations(), paging, request)
 }

@@ -8,7 +8,7 @@ import server/row_ids
 import server/verbs { Verbs }
 import ./access { AccountId, ChargeId, Requester, ShipmentId, Staff }
 import ./billing { PayerRole }
-import ./inputs { NoFilter, Only, Paging, Reference }
+import ./inputs { NoFilter, Paging, Reference }
 import ./ledger
 import ./pricing { DutyPaid, Grams, Item, Kind, Money, Service }
 import ./shipments { Shipment }
@@ -95,11 +95,12 @@ fn list_charges(
   edit tx: Tx,
   id: ShipmentId,
   paging: Paging,
-  _: Only<NoFilter>,
+  request: http.Request,
 ) -> Page<Trail> {
+  wanted = paging.page(NoFilter {}, request)
   shipment = error.found(tx.find<Shipment>(access.shipments(staff), id))
   rows = access.charges(staff).where("shipment_id = {shipment.id}")
-  page = tx.page<Charge>(rows, "id", paging.page())
+  page = tx.page<Charge>(rows, "id", wanted)
   Page { items: trails.of_each(staff, edit tx, page.items), next: page.next }
 }
 

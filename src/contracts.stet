@@ -9,7 +9,7 @@ import server/row
 import server/verbs { Verbs }
 import ./access { AccountId, Requester, Staff, Viewer }
 import ./accounts
-import ./inputs { OfAccount, Only, Paging }
+import ./inputs { OfAccount, Paging }
 import ./pricing { Rates }
 
 pub fn add_routes(edit router: http.Router<Requester>) {
@@ -58,9 +58,7 @@ fn list_contracts(
   edit tx: Tx,
   filter: OfAccount,
   paging: Paging,
-  _: Only<OfAccount>,
+  request: http.Request,
 ) -> Page<Contract> {
-  var rows = viewer.contracts()
-  if filter.account_id is some(id) { rows = rows.where("account_id = {id}") }
-  tx.page<Contract>(rows, "id", paging.page())
+  filter.list(edit tx, viewer.contracts(), paging, request)
 }

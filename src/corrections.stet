@@ -9,7 +9,7 @@ import server/verbs { Verbs }
 import ./access { AccountId, ChargeId, CorrectionId, Requester, Staff, Viewer }
 import ./charge_state { Change, SavedChange, Status }
 import ./charges { Charge, Figure, Line }
-import ./inputs { OfAccount, Only, Paging, Reason }
+import ./inputs { OfAccount, Paging, Reason }
 import ./ledger
 import ./pricing { DutyPaid, Grams, Kind, Money }
 import ./trails { Trail }
@@ -134,9 +134,7 @@ fn list_corrections(
   edit tx: Tx,
   filter: OfAccount,
   paging: Paging,
-  _: Only<OfAccount>,
+  request: http.Request,
 ) -> Page<Correction> {
-  var rows = viewer.corrections()
-  if filter.account_id is some(id) { rows = rows.where("account_id = {id}") }
-  tx.page<Correction>(rows, "id", paging.page())
+  filter.list(edit tx, viewer.corrections(), paging, request)
 }

@@ -1,36 +1,49 @@
 // What several routes read from a request.
 import error
 import format
+import sql { Row }
 import url
+import server/db { Page, Tx }
 import server/http
 import server/owned
 import ./access { AccountId }
 
-// A list's `after` and `limit`, from the query string.
-pub type Paging = owned.Wanted<100>
+// ## Query strings
+// The library skips unknown and empty parameters, so these look at the request for themselves.
 
-pub data OfAccount is http.Query { account_id: AccountId? }
 pub data NoFilter is http.Query {}
+pub data OfAccount is http.Query { account_id: AccountId? }
 
-// The library skips a query's unknown and empty parameters. So each list also takes one of these,
-// which refuses all but its paging and the filters in F.
-pub type Only<F> {}
+// A list's `after` and `limit`.
+pub type Paging = distinct Wanted
+type Wanted = owned.Wanted<100>
 
 const names<Q: http.Query>: List<Str> = format.names_of<Q, http.InQuery>()
 
-pub Only<F: http.Query> is http.Input {
-  source = :request
-  fn read(request: http.Request, _name: Str) -> Only<F> {
-    for sent in parameters(request) {
-      if names<Paging>.has(sent.name) { continue }
-      if not names<F>.has(sent.name) { fail unknown(sent) }
-      if sent.value.is_empty() {
-        fail error.with_field(error.bad_request("it can't be empty"), sent.name)
-      }
+// Returns the page that's wanted. Fails if the request has an empty filter, or a parameter that's
+// neither paging nor a field of this filter.
+pub fn Paging.page<F: http.Query>(self, _filter: F, request: http.Request) -> db.PageRequest {
+  for sent in parameters(request) {
+    if names<Wanted>.has(sent.name) { continue }
+    if not names<F>.has(sent.name) { fail unknown(sent) }
+    if sent.value.is_empty() {
+      fail error.with_field(error.bad_request("it can't be empty"), sent.name)
     }
-
-    Only<F> {}
   }
+
+  @value.page()
+}
+
+// Returns a page of those rows that match the filter, in order of id.
+pub inline fn OfAccount.list<R: Row + Owned, T: sql.Named>(
+  self,
+  edit tx: Tx,
+  rows: sql.Rows<T>,
+  paging: Paging,
+  request: http.Request,
+) -> Page<R> {
+  matching = if @account_id is some(id) { rows.where("account_id = {id}") } else { rows }
+  tx.page<R>(matching, "id", paging.page(self, request))
 }
 
 // Refuses any query parameter.
@@ -52,6 +65,8 @@ fn parameters(request: http.Request) -> List<url.Param> {
 fn unknown(sent: url.Param) -> error.Error {
   error.with_field(error.bad_request("there's no such parameter"), sent.name)
 }
+
+// ## Text
 
 // A new account's or user's name. Saved ones are read as Text, since older ones may not fit.
 pub type Name = Text

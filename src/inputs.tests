@@ -128,6 +128,11 @@ test "a list refuses a misspelt or empty filter" {
       expect is_refused_for(staff().get(path), field)
     }
 
+    // That comes before a 404.
+    for path in ["/invoices/99/lines", "/shipments/99/charges"] {
+      expect is_refused_for(staff().get("{path}?kind=duty"), "kind")
+    }
+
     expect is_refused_for(cobalt.holder.get("/refusals?acount_id=2"), "acount_id")
     expect cobalt.holder.get("/users?account_id=2").status() == 403
 

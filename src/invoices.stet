@@ -10,7 +10,7 @@ import server/verbs { Verbs }
 import ./access { AccountId, Requester, Staff, Viewer }
 import ./accounts
 import ./charges { Line }
-import ./inputs { NoFilter, NoQuery, OfAccount, Only, Paging }
+import ./inputs { NoFilter, NoQuery, OfAccount, Paging }
 import ./pricing { Kind, Money, Service }
 
 pub fn add_routes(edit router: http.Router<Requester>) {
@@ -87,11 +87,9 @@ fn list_invoices(
   edit tx: Tx,
   filter: OfAccount,
   paging: Paging,
-  _: Only<OfAccount>,
+  request: http.Request,
 ) -> Page<Invoice> {
-  var rows = with_credits(viewer)
-  if filter.account_id is some(id) { rows = rows.where("account_id = {id}") }
-  tx.page<Invoice>(rows, "id", paging.page())
+  filter.list(edit tx, with_credits(viewer), paging, request)
 }
 
 fn show_invoice(viewer: Viewer, edit tx: Tx, id: Int) -> Invoice {
@@ -116,8 +114,9 @@ fn list_lines(
   edit tx: Tx,
   id: Int,
   paging: Paging,
-  _: Only<NoFilter>,
+  request: http.Request,
 ) -> Page<DescribedLine> {
+  wanted = paging.page(NoFilter {}, request)
   invoice = show_invoice(viewer, edit tx, id)
   rows: sql.Rows<DescribedLine> = """
     select line.*, tracking_number, sender_id, shipped_at, kind, customs_entry, service,
@@ -127,5 +126,5 @@ fn list_lines(
       join {viewer.shipments()} on shipment.id = charge.shipment_id
     where line.invoice_id = {invoice.id}
     """
-  tx.page<DescribedLine>(rows, "id", paging.page())
+  tx.page<DescribedLine>(rows, "id", wanted)
 }

@@ -9,7 +9,7 @@ import server/verbs { Verbs }
 import ./access { AccountId, ChargeId, Holder, RefusalId, Requester, Viewer }
 import ./billing { Verdict }
 import ./charges { Line }
-import ./inputs { OfAccount, Only, Paging, Reason }
+import ./inputs { OfAccount, Paging, Reason }
 import ./ledger
 import ./pricing { Money }
 
@@ -94,9 +94,7 @@ fn list_refusals(
   edit tx: Tx,
   filter: OfAccount,
   paging: Paging,
-  _: Only<OfAccount>,
+  request: http.Request,
 ) -> Page<Refusal> {
-  var rows = viewer.refusals()
-  if filter.account_id is some(id) { rows = rows.where("account_id = {id}") }
-  tx.page<Refusal>(rows, "id", paging.page())
+  filter.list(edit tx, viewer.refusals(), paging, request)
 }

@@ -8,7 +8,7 @@ import server/http { Created }
 import server/verbs { Verbs }
 import ./access { AccountId, Requester, ShipmentId, Staff }
 import ./accounts
-import ./inputs { Only, Paging, Reference }
+import ./inputs { Paging, Reference }
 import ./pricing { Grams, Kind }
 
 pub fn add_routes(edit router: http.Router<Requester>) {
@@ -112,9 +112,9 @@ fn list_shipments(
   edit tx: Tx,
   filter: Filter,
   paging: Paging,
-  _: Only<Filter>,
+  request: http.Request,
 ) -> Page<Shipment> {
   var rows = access.shipments(staff)
   if filter.tracking_number is some(number) { rows = rows.where("tracking_number = {number}") }
-  tx.page<Shipment>(rows, "id", paging.page())
+  tx.page<Shipment>(rows, "id", paging.page(filter, request))
 }

@@ -8,7 +8,7 @@ import server/row
 import server/verbs { Verbs }
 import ./access { AccountId, Requester, Role, Staff }
 import ./accounts
-import ./inputs { Name, Only, Paging }
+import ./inputs { Name, Paging }
 
 pub fn add_routes(edit router: http.Router<Requester>) {
   router.change("POST /staff", add_staff)
@@ -60,14 +60,14 @@ fn list_users(
   edit tx: Tx,
   filter: Filter,
   paging: Paging,
-  _: Only<Filter>,
+  request: http.Request,
 ) -> Page<User> {
   var rows: sql.Rows<User> = """
     select id, name, role, account_id, {access.is_revoked()} as revoked, added_by
     from {access.users(staff)}
     """
   if filter.added_by is some(id) { rows = rows.where("added_by = {id}") }
-  tx.page<User>(rows, "id", paging.page())
+  tx.page<User>(rows, "id", paging.page(filter, request))
 }
 
 // The user stays, since records say who made them.

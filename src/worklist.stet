@@ -4,7 +4,7 @@ import server/http
 import server/verbs { Verbs }
 import ./access { AccountId, Requester, Staff }
 import ./charges { Charge, Line }
-import ./inputs { Only, Paging }
+import ./inputs { Paging }
 import ./trails { Trail }
 
 pub fn add_routes(edit router: http.Router<Requester>) {
@@ -21,7 +21,7 @@ fn list_seeking_payer(
   edit tx: Tx,
   filter: Filter,
   paging: Paging,
-  _: Only<Filter>,
+  request: http.Request,
 ) -> Page<Trail> {
   var lines = access.lines(staff).read_only().where("""
     status = 'pending'
@@ -33,7 +33,7 @@ fn list_seeking_payer(
   if filter.rebilled is some(is_rebill) { lines = lines.where("is_rebill = {is_rebill}") }
 
   // A charge has one live line, so this order is unique.
-  page = tx.page<Line>(lines, "charge_id", paging.page())
+  page = tx.page<Line>(lines, "charge_id", paging.page(filter, request))
   ids = page.items.map(line => line.charge_id)
   found = tx.all<Charge>("select * from {access.charges(staff)} where id = any({ids}) order by id")
   Page { items: trails.of_each(staff, edit tx, found), next: page.next }
