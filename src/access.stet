@@ -85,12 +85,18 @@ const admin_id = 1
 // The admin has no stored token, and can't be revoked.
 pub fn is_revoked() -> sql.Fragment<Users> { "token_hash is null and id <> {admin_id}" }
 
-const arrival = serving.Note.new(:request)
+// A note is a number that the runtime keeps for each request. This one is when the request arrived,
+// in microseconds since 1970.
+const arrival_micros = serving.Note.new(:request)
 
-// `sign_in` is the first of our code to see a request, but it may run again after a wait.
+// What a note holds until it's set.
+const unset = 0
+
+// `sign_in` is the first of our code to see a request. It may run again after a wait, so only its
+// first run reads the clock.
 fn arrival_time() -> Moment {
-  if arrival.get() == 0 { arrival.set(Clock.now().micros()) }
-  Moment.checked_from_micros(arrival.get()) else panic("the note holds a Moment")
+  if arrival_micros.get() == unset { arrival_micros.set(Clock.now().micros()) }
+  Moment.checked_from_micros(arrival_micros.get()) else panic("the note was set from the clock")
 }
 
 data TokenOwner is Row { id: Int, role: Role }

@@ -48,15 +48,17 @@ const max_lines = 10_000
 data NoFields is Json {}
 
 // An invoice can't be undone, so this refuses any option that a clerk might think that it has.
+// The body may be empty, which isn't JSON. So it's taken as bytes, and only read as `fields` if
+// there are any. That names an unknown field in the 400, as other routes do.
 fn issue_invoice(
   staff: Staff,
   edit tx: Tx,
   id: AccountId,
   _: NoQuery,
-  body: http.Later<http.Body>,
+  body: http.Body,
   fields: http.Later<NoFields>,
 ) -> Created<Invoice> {
-  if not body.read().bytes.is_empty() { _ = fields.read() }
+  if not body.bytes.is_empty() { _ = fields.read() }
 
   account = accounts.find(staff, edit tx, id)
   lines = tx.all<Line>("""
