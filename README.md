@@ -154,7 +154,7 @@ made. These aren't proved, but Postgres checks them:
 - the lines and verdicts that are saved, every credit, and voids;
 - that a restore leaves invoices and credits alone.
 
-**Checked by Postgres,** in src/database.stet, whichever program writes:
+**Checked by Postgres,** in src/database/, whichever program writes:
 - A charge has exactly one pending or invoiced line, or none if it's void. That's on at most one invoice,
   and an account never has two lines for a charge, apart from withdrawn ones. A duty charge's newest line
   equals the latest duty paid, and an invoice adds up and has only its own account's lines.

@@ -3,11 +3,9 @@ import error
 import json
 import keys { KeyChecks }
 import sql
-import server/db { Schema }
 import server/scenarios { wait }
 import server/test_db
 import ./billing { Verdict }
-import ./main
 import ./pricing { Kind, Money, Service }
 import ./scene {
   Customer, authorize, change_rates, charge, issue, open_account, refuse, ship, with_server,
@@ -751,8 +749,6 @@ test "a restored line is at the latest figure, and never a released account's" {
 
 // ## A database from before these rules
 
-const first_release_steps = 17
-
 // Ann sent the parcel. Line 1 is Cy's, and line 2 is Ann's but marks her as a third party.
 const older_rows: Sql = """
   insert into account (name, refusal_days) values ('Ann', 30), ('Cy', 30);
@@ -772,7 +768,7 @@ const older_rows: Sql = """
   """
 
 test "after an upgrade, an older line can be refused, but not a sender's with the wrong role" {
-  test_db.run(main.main, Migrations.steps[..first_release_steps], inserts: [older_rows], () => {
+  scene.with_upgrade(:checked_rows, older_rows, () => {
     token = scene.staff().post("/accounts/2/holders", `{"name":"Cy"}`).text_at("token")
     cy = Customer { id: 2, holder: scene.with_token("cy", token) }
     expect refuse(cy, 1).text_at("verdict") == "upheld"
@@ -787,7 +783,7 @@ test "after an upgrade, an older line can be refused, but not a sender's with th
 }
 
 test "after an upgrade, an older line shows its waybill's weight, and can be corrected or voided" {
-  test_db.run(main.main, Migrations.steps[..first_release_steps], inserts: [older_rows], () => {
+  scene.with_upgrade(:checked_rows, older_rows, () => {
     expect scene.staff().get("/invoices/1/lines").int_at("items.0.description.weight_grams") == 1500
     expect scene.correct_duty(1, 5.00).int_at("lines.1.replaces") == 1
     expect scene.history(1) == ["2 third_party 17.43 withdrawn", "2 third_party 5.00 pending"]
@@ -797,8 +793,6 @@ test "after an upgrade, an older line shows its waybill's weight, and can be cor
     }
   })
 }
-
-const steps_before_restores = 56
 
 // Cy's duty of 5.00 was invoiced, and then voided.
 const older_void: Sql = """
@@ -815,7 +809,7 @@ const older_void: Sql = """
   """
 
 test "after an upgrade, an older void still stands, and can be restored" {
-  test_db.run(main.main, Migrations.steps[..steps_before_restores], inserts: [older_void], () => {
+  scene.with_upgrade(:restores, older_void, () => {
     trail = scene.staff().get("/charges/1")
     expect trail.json_at("void") == "true" and trail.json_at("corrections.0.restored") == "false"
     expect scene.restore(1).int_at("lines.1.replaces") == 1

@@ -20,6 +20,12 @@ pub fn fake_keys() -> FakeKeys {
 
 pub fn with_server(scene: fn()) { test_db.run(main.main, database.Migrations.steps, scene) }
 
+// Starts the server on a database from before this release, which has these rows.
+pub fn with_upgrade(release: database.Release, older_rows: Sql, scene: fn()) {
+  earlier = database.Release.all[..Int(release)].flat_map(shipped => shipped.steps())
+  test_db.run(main.main, earlier, inserts: [older_rows], scene)
+}
+
 // Writes to the database behind the server's back.
 pub fn execute(statement: Sql) {
   with db.Pool = db.new_pool(), db.Db = test_db.of_scene() {

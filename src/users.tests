@@ -2,11 +2,8 @@ import json { Json }
 import keys { KeyChecks }
 import sim
 import tasks
-import server/db { Schema }
 import server/scenarios { Reply, TestClient, anonymous, served_routes, wait }
 import server/test_db
-import ./database
-import ./main
 import ./scene { open_account, staff, with_server, with_token }
 
 with scenarios
@@ -225,22 +222,15 @@ test "a user that the database was still adding isn't saved after its clerk is s
   })
 }
 
-const steps_before_added_by = 38
-
 const older_users: Sql = """
   insert into app_user (name, role, token_hash) values ('Kim', 'staff', null), ('Lee', 'staff', 'hash')
   """
 
 test "users from before the upgrade list as revoked or not, with no added_by" {
-  test_db.run(
-    main.main,
-    database.Migrations.steps[..steps_before_added_by],
-    inserts: [older_users],
-    () => {
-      listed = staff().get("/users")
-      expect listed.json_at("items.1") == `{"id":2,"name":"Kim","role":"staff","revoked":true}`
-      expect listed.json_at("items.2") == `{"id":3,"name":"Lee","role":"staff","revoked":false}`
-      expect staff().get("/users?added_by=1").json_at("items") == "[]"
-    },
-  )
+  scene.with_upgrade(:added_by, older_users, () => {
+    listed = staff().get("/users")
+    expect listed.json_at("items.1") == `{"id":2,"name":"Kim","role":"staff","revoked":true}`
+    expect listed.json_at("items.2") == `{"id":3,"name":"Lee","role":"staff","revoked":false}`
+    expect staff().get("/users?added_by=1").json_at("items") == "[]"
+  })
 }
