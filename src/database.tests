@@ -14,9 +14,19 @@ import ./scene {
 with scenarios
 with Keys, KeyChecks = scene.fake_keys()
 
-fn refusal_of(statement: Sql) -> Text {
-  scene.execute(statement) catch e { return e.operator_message() }
-  "it was saved"
+// Returns the name of the rule or constraint that stopped the statement, or none if it was saved.
+fn broken_rule(statement: Sql) -> Text? {
+  scene.execute(statement) catch e {
+    // It ends in "the rule NAME" or "(violates NAME)".
+    message = e.operator_message()
+    return message.words().last().map(word => "{word.trim_suffix(")")}")
+  }
+
+  none
+}
+
+fn expect_each_breaks(writes: List<(Text, Sql)>) {
+  for (rule, statement) in writes { expect broken_rule(statement) == rule }
 }
 
 // Account n's contract is number n.
@@ -35,22 +45,23 @@ test "the database refuses a write that breaks a rule" {
     _ = (issue(cy), refuse(cy, id), issue(ann))
     _ = charge(ship(ann, named: ann))  // Charge 2 has line 3, which is pending.
 
-    writes: List<(Text, Sql)> = [
+    expect_each_breaks([
       ("live_once", add_line(bo.id, "pending", none)),
       ("never_returns", add_line(cy.id, "credited", 1)),
       ("sender_is_never_released", "update line set status = 'credited' where id = 2"),
-      ("charge_has_payer", "insert into charge (shipment_id, kind) values (1, 'transport')"),
+      (
+        "charge_has_payer_unless_void_now",
+        "insert into charge (shipment_id, kind) values (1, 'transport')",
+      ),
       ("charge_is_final", "update charge set duty_paid = 17.44 where id = 1"),
       ("own_contract", "update line set contract_id = 3 where id = 2"),
       ("own_invoice", "update line set invoice_id = 1 where id = 2"),
-      ("line_only_moves_on", "update line set role = 'receiver' where id = 2"),
+      ("line_only_moves_on_or_out", "update line set role = 'receiver' where id = 2"),
       ("line_is_kept", "with x as (delete from line where id = 3) delete from charge where id = 2"),
       ("invoice_adds_up", "update invoice set total = 1 where id = 2"),
       ("credited_in_full_if_upheld", "update refusal set credit = 17.42"),
       ("credited_in_full_if_upheld", "delete from refusal"),
-    ]
-
-    for (rule, statement) in writes { expect refusal_of(statement).contains(rule) }
+    ])
   })
 }
 
@@ -108,10 +119,6 @@ fn NewLine.rebill(self, line_id: Int) -> Sql {
       {@is_rebill}, 'pending'
     from credited
     """
-}
-
-fn expect_each_breaks(writes: List<(Text, Sql)>) {
-  for (rule, statement) in writes { expect refusal_of(statement).contains(rule) }
 }
 
 // ## Who is billed
@@ -199,8 +206,8 @@ test "a line can't be a cent off its contract's price" {
     for (service, price) in prices {
       line = NewLine { account_id: bo.id, role: "third_party", contract_id: bo.id, amount: price }
       for amount in [price - 0.01, price + 0.01, 0, 999.00] {
-        expect refusal_of(NewLine { ..line, amount }.bill(parcel, service))
-          .contains("priced_by_contract_in_force")
+        expect broken_rule(NewLine { ..line, amount }.bill(parcel, service))
+          == "priced_by_contract_in_force"
       }
 
       scene.execute(line.bill(parcel, service))
@@ -242,8 +249,8 @@ test "a rebilled line is at the new payer's rates, as they were when the parcel 
       (in_force, 3.00),
     ]
     for (contract_id, amount) in wrong_terms {
-      expect refusal_of(NewLine { ..line, contract_id, amount }.rebill(1))
-        .contains("priced_by_contract_in_force")
+      expect broken_rule(NewLine { ..line, contract_id, amount }.rebill(1))
+        == "priced_by_contract_in_force"
     }
 
     scene.execute(NewLine { ..line, contract_id: in_force, amount: 6.00 }.rebill(1))
@@ -261,7 +268,7 @@ test "a contract can't be edited, or swapped for another under its lines" {
       ("one_opening_contract", "insert into account (name, refusal_days) values ('Bo', 30)"),
       ("one_opening_contract", "insert into contract values (3, 1, null, 9, 9, 9, 9, 9, 9)"),
       (
-        "line_keeps_its_terms",
+        "line_keeps_its_terms_as_priced",
         """
           with issued as (insert into invoice values (1, 1, now(), now() + {720h}, 1.00))
           update line set status = 'invoiced', invoice_id = 1, contract_id = 2
@@ -286,11 +293,11 @@ test "a line names an authorization exactly when one covered its charge" {
 
     line = dry_ice_line(cy, "third_party")
     for authorization_id in [revoked, other_kind, other_sender, granted] {
-      expect refusal_of(NewLine { ..line, authorization_id }.bill(uncovered))
-        .contains("authorized_as_shipped")
+      expect broken_rule(NewLine { ..line, authorization_id }.bill(uncovered))
+        == "authorized_as_shipped"
     }
 
-    expect refusal_of(line.bill(covered)).contains("authorized_as_shipped")
+    expect broken_rule(line.bill(covered)) == "authorized_as_shipped"
     scene.execute(line.bill(uncovered))
     scene.execute(NewLine { ..line, authorization_id: granted }.bill(covered))
   })
@@ -309,11 +316,11 @@ test "an authorization is its own holder's, and can only be ended" {
     ])
 
     for user_id in [1, 3] {
-      expect refusal_of("""
+      expect broken_rule("""
         insert into standing_authorization (account_id, kind, granted_at, granted_by)
         values ({ann.id}, 'duty', now(), {user_id})
         """)
-        .contains("granted_by_own_holder")
+        == "granted_by_own_holder"
     }
   })
 }
@@ -329,11 +336,11 @@ test "a grant can't end at or before the ship time of a parcel that it covered" 
       (Kind.transport, -1us, true),
       (Kind.duty, 1ms, true),
     ] {
-      outcome = refusal_of("""
+      broken = broken_rule("""
         update standing_authorization set revoked_at = (select shipped_at from shipment) - {lead}
         where kind = {kind}
         """)
-      expect (outcome == "it was saved") == is_saved
+      expect (broken is none) == is_saved
     }
   })
 }
@@ -405,7 +412,7 @@ test "a refusal can only have the verdict that its waybill, authorization and de
           "verdict_follows_from_facts"
         }
 
-        expect refusal_of(NewRefusal { ..refusal, verdict }.save()).contains(rule)
+        expect broken_rule(NewRefusal { ..refusal, verdict }.save()) == rule
       }
 
       scene.execute(refusal.save())
@@ -450,11 +457,11 @@ test "neither a refusal nor the deadline that it was judged by can be changed or
     ])
 
     for time_to_refuse in [720h - 1us, 720h + 1us] {
-      expect refusal_of("""
+      expect broken_rule("""
         with issued as (insert into invoice values (3, 1, now(), now() + {time_to_refuse}, 1.00))
         update line set status = 'invoiced', invoice_id = 3 where id = 3
         """)
-        .contains("deadline_is_the_accounts")
+        == "deadline_is_the_accounts"
     }
   })
 }
@@ -512,7 +519,7 @@ test "a line is only withdrawn by staff's correction of it, which credits just w
       ("corrected_by_staff", NewCorrection { corrected_by: 2 }.withdraw()),
       ("one_figure_or_void", NewCorrection { void: false }.withdraw()),
       ("one_figure_or_void", NewCorrection { weight_grams: 1 }.withdraw()),
-      ("charge_has_payer_unless_void", NewCorrection { ..pending, withdrew: false }.insert()),
+      ("charge_has_payer_unless_void_now", NewCorrection { ..pending, withdrew: false }.insert()),
     ])
 
     scene.execute(invoiced.withdraw())
@@ -531,12 +538,12 @@ test "a line is never credited twice, or brought back, and a correction is kept 
       ("credited_in_full_if_upheld", NewCorrection { charge_id: 2, line_id: 2 }.withdraw()),
       ("correction_matches_line", NewCorrection { charge_id: 2, line_id: 2 }.insert()),
       ("credited_in_full_if_upheld", "update line set status = 'credited' where id = 1"),
-      ("line_only_moves_on", "update line set status = 'withdrawn' where id = 1"),
+      ("line_only_moves_on_or_out", "update line set status = 'withdrawn' where id = 1"),
       (
         "credited_in_full_if_upheld",
         "insert into refusal values (default, 1, 1, 3, 1, 'No', 'upheld', 3.00, now(), 4)",
       ),
-      ("line_only_moves_on", "update line set status = 'invoiced' where id = 1"),
+      ("line_only_moves_on_or_out", "update line set status = 'invoiced' where id = 1"),
       ("correction_is_final", "update correction set credit = 0"),
       (
         "correction_is_kept",
@@ -582,7 +589,7 @@ test "a corrected line is the same payer's, at the new weight, and names the lin
 
     unbilled = NewCorrection { ..heavier, withdrew: false, credit: 0, invoice_id: none }
     expect_each_breaks([
-      ("charge_has_payer", heavier.withdraw()),
+      ("charge_has_payer_unless_void_now", heavier.withdraw()),
       ("kept_line_has_same_price", unbilled.insert()),
       ("payer_is_next_in_turn", to_sender.reprice(heavier)),
       ("payer_is_next_in_turn", NewLine { ..line, is_rebill: true }.reprice(heavier)),
@@ -595,7 +602,7 @@ test "a corrected line is the same payer's, at the new weight, and names the lin
         NewCorrection { ..unbilled, weight_grams: none, duty_paid: 32.00 }.insert(),
       ),
       (
-        "line_keeps_its_terms",
+        "line_keeps_its_terms_as_priced",
         """
           with x as (update line set status = 'withdrawn', priced_grams = 1)
           {NewCorrection { credit: 32.00 }.insert()}
@@ -617,7 +624,7 @@ test "a corrected duty line is for exactly the new figure" {
     line = NewLine { ..dry_ice_line(cy, "third_party"), amount: 5.00 }
     expect_each_breaks([
       ("kept_line_has_same_price", NewCorrection { ..refund, withdrew: false }.insert()),
-      ("duty_passes_through", NewLine { ..line, amount: 17.43 }.reprice(refund)),
+      ("duty_passes_through_as_restored", NewLine { ..line, amount: 17.43 }.reprice(refund)),
       ("replaces_last_invoiced", NewLine { ..line, replaces: 1 }.reprice(refund)),
       (
         "figure_suits_charge",
@@ -690,12 +697,12 @@ test "only a void charge is restored, once, with one new line and no credit" {
     (ann, _, cy, _) = open_accounts()
     id = charge(ship(ann, named: cy), scene.dry_ice)
     _ = issue(cy)
-    expect refusal_of(restore_with(1).insert()).contains("charge_has_payer_unless_void")
+    expect broken_rule(restore_with(1).insert()) == "charge_has_payer_unless_void_now"
     _ = scene.void(id)
 
     (line, good) = (NewLine { ..dry_ice_line(cy, "third_party"), replaces: 1 }, restore_with(2))
     expect_each_breaks([
-      ("charge_has_payer_unless_void", line.insert(2)),
+      ("charge_has_payer_unless_void_now", line.insert(2)),
       ("correction_matches_line", restore_with(1).insert()),
       ("correction_matches_line", line.restore(2, restore_with(1))),
       ("correction_matches_line", line.restore(2, NewCorrection { ..good, account_id: ann.id })),
@@ -710,7 +717,7 @@ test "only a void charge is restored, once, with one new line and no credit" {
 
     scene.execute(line.restore(2, good))
     expect_each_breaks([
-      ("charge_has_payer_unless_void", good.insert()),
+      ("charge_has_payer_unless_void_now", good.insert()),
       ("live_once", line.restore(3, restore_with(3))),
     ])
   })
@@ -736,7 +743,7 @@ test "a restored line is at the latest figure, and never a released account's" {
     to_named = NewLine { ..line, account_id: cy.id, role: "third_party", contract_id: cy.id }
     expect_each_breaks([
       (
-        if is_duty { "duty_passes_through" } else { "priced_by_contract_in_force" },
+        if is_duty { "duty_passes_through_as_restored" } else { "priced_by_contract_in_force" },
         uncorrected.restore(4, restore),
       ),
       ("never_returns", to_named.restore(4, restore_with(4))),
@@ -774,11 +781,11 @@ test "after an upgrade, an older line can be refused, but not a sender's with th
     expect refuse(cy, 1).text_at("verdict") == "upheld"
     expect scene.history(1) == ["2 third_party 17.43 credited", "1 sender 17.43 pending"]
 
-    expect refusal_of("""
+    expect broken_rule("""
       with credited as (update line set status = 'credited' where id = 2)
       insert into refusal values (default, 2, 2, 1, 2, 'No', 'upheld', 1.00, now(), 2)
       """)
-      .contains("verdict_follows_from_facts")
+      == "verdict_follows_from_facts"
   })
 }
 
