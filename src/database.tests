@@ -29,13 +29,72 @@ fn expect_each_breaks(writes: List<(Text, Sql)>) {
   for (rule, statement) in writes { expect broken_rule(statement) == rule }
 }
 
-// Account n's contract is number n.
-fn add_line(account_id: Int, status: Str, invoice_id: Int?) -> Sql {
+// ## Writing as a careless route might
+// Most tests below spoil a good write in one way at a time, and end by saving the good one.
+
+// Account n has contract n, and pays n times 1.00 for dry ice. The last is on no waybill.
+fn open_accounts() -> (Customer, Customer, Customer, Customer) {
+  (open_account("ann", 10), open_account("bo", 20), open_account("cy", 30), open_account("di", 40))
+}
+
+data NewLine {
+  account_id: Int,
+  role: Text,
+  contract_id: Int,
+  amount: Money,
+  authorization_id: Int? = none,
+  is_rebill: Bool = false,
+  priced_grams: Int? = none,
+  replaces: Int? = none,
+  status: Text = "pending",
+  invoice_id: Int? = none,
+}
+
+fn dry_ice_line(payer: Customer, role: Str, is_rebill: Bool = false) -> NewLine {
+  amount = Money.units(payer.id * 100)
+  NewLine { account_id: payer.id, role, contract_id: payer.id, amount, is_rebill }
+}
+
+const first_charge: Sql = "(select 1 as charge_id) given"
+
+// Adds this line for the `charge_id` of each row in `source`. With no id, it takes the next.
+fn NewLine.insert(self, source: Sql = first_charge, id: Int? = none) -> Sql {
   """
-    insert into line (charge_id, account_id, role, contract_id, amount, is_rebill, status, invoice_id)
-    values (1, {account_id}, 'third_party', {account_id}, 17.43, true, {status}, {invoice_id})
+    insert into line (
+      id, charge_id, account_id, role, contract_id, amount, authorization_id,
+      is_rebill, priced_grams, replaces, status, invoice_id)
+    select coalesce({id}, nextval('line_id_seq')), charge_id,
+      {@account_id}, {@role}, {@contract_id}, {@amount}, {@authorization_id},
+      {@is_rebill}, {@priced_grams}, {@replaces}, {@status}, {@invoice_id}
+    from {source}
     """
 }
+
+// Adds a charge to the parcel, with this as its first line. With no service, it's for transport.
+fn NewLine.bill(self, parcel: Int, service: Service? = :dry_ice) -> Sql {
+  kind: Kind = if service is none { :transport } else { :handling }
+  """
+    with added as (
+      insert into charge (shipment_id, kind, service) values ({parcel}, {kind}, {service})
+      returning id as charge_id)
+    {@insert("added")}
+    """
+}
+
+// Upholds a refusal of the other line, and adds this one in its place.
+fn NewLine.rebill(self, line_id: Int) -> Sql {
+  """
+    with credited as (update line set status = 'credited' where id = {line_id} returning *),
+    refused as (
+      insert into refusal (
+        line_id, charge_id, account_id, invoice_id, reason, verdict, credit, refused_at, refused_by)
+      select credited.id, charge_id, account_id, invoice_id, 'No', 'upheld', amount, now(), app_user.id
+      from credited join app_user using (account_id))
+    {@insert("credited")}
+    """
+}
+
+// ## The basic rules
 
 test "the database refuses a write that breaks a rule" {
   with_server(() => {
@@ -45,9 +104,11 @@ test "the database refuses a write that breaks a rule" {
     _ = (issue(cy), refuse(cy, id), issue(ann))
     _ = charge(ship(ann, named: ann))  // Charge 2 has line 3, which is pending.
 
+    to_bo = NewLine { ..dry_ice_line(bo, "third_party", is_rebill: true), amount: 17.43 }
+    to_cy = NewLine { ..to_bo, account_id: cy.id, contract_id: cy.id }
     expect_each_breaks([
-      ("live_once", add_line(bo.id, "pending", none)),
-      ("never_returns", add_line(cy.id, "credited", 1)),
+      ("live_once", to_bo.insert()),
+      ("never_returns", NewLine { ..to_cy, status: "credited", invoice_id: 1 }.insert()),
       ("sender_is_never_released", "update line set status = 'credited' where id = 2"),
       (
         "charge_has_payer_unless_void_now",
@@ -63,62 +124,6 @@ test "the database refuses a write that breaks a rule" {
       ("credited_in_full_if_upheld", "delete from refusal"),
     ])
   })
-}
-
-// ## Writing as a careless route might
-// Each test below spoils a good write in one way at a time, and ends by saving the good one.
-
-// Account n pays n times 1.00 for dry ice. The last is on no waybill.
-fn open_accounts() -> (Customer, Customer, Customer, Customer) {
-  (open_account("ann", 10), open_account("bo", 20), open_account("cy", 30), open_account("di", 40))
-}
-
-data NewLine {
-  account_id: Int,
-  role: Text,
-  contract_id: Int,
-  amount: Money,
-  authorization_id: Int? = none,
-  is_rebill: Bool = false,
-  priced_grams: Int? = none,
-  replaces: Int? = none,
-}
-
-fn dry_ice_line(payer: Customer, role: Str, is_rebill: Bool = false) -> NewLine {
-  amount = Money.units(payer.id * 100)
-  NewLine { account_id: payer.id, role, contract_id: payer.id, amount, is_rebill }
-}
-
-// Adds a charge to the parcel, with this as its first line. With no service, it's for transport.
-fn NewLine.bill(self, parcel: Int, service: Service? = :dry_ice) -> Sql {
-  kind: Kind = if service is none { :transport } else { :handling }
-  """
-    with added as (
-      insert into charge (shipment_id, kind, service) values ({parcel}, {kind}, {service})
-      returning id)
-    insert into line (
-      charge_id, account_id, role, contract_id, authorization_id, amount, is_rebill, status)
-    select id, {@account_id}, {@role}, {@contract_id}, {@authorization_id}, {@amount}, {@is_rebill},
-      'pending'
-    from added
-    """
-}
-
-// Upholds a refusal of the other line, and adds this one in its place.
-fn NewLine.rebill(self, line_id: Int) -> Sql {
-  """
-    with credited as (update line set status = 'credited' where id = {line_id} returning *),
-    refused as (
-      insert into refusal (
-        line_id, charge_id, account_id, invoice_id, reason, verdict, credit, refused_at, refused_by)
-      select credited.id, charge_id, account_id, invoice_id, 'No', 'upheld', amount, now(), app_user.id
-      from credited join app_user using (account_id))
-    insert into line (
-      charge_id, account_id, role, contract_id, authorization_id, amount, is_rebill, status)
-    select charge_id, {@account_id}, {@role}, {@contract_id}, {@authorization_id}, {@amount},
-      {@is_rebill}, 'pending'
-    from credited
-    """
 }
 
 // ## Who is billed
@@ -376,12 +381,11 @@ fn last_moment_refusal(ann: Customer, payer: Customer, verdict: Verdict) -> NewR
 // If it's upheld, this also credits the line and rebills Ann.
 fn NewRefusal.save(self) -> Sql {
   is_upheld = @verdict == :upheld
+  to_ann = NewLine { account_id: 1, role: "sender", contract_id: 1, amount: 1.00, is_rebill: true }
   """
     with credited as (
       update line set status = 'credited' where id = {@line_id} and {is_upheld} returning *),
-    rebilled as (
-      insert into line (charge_id, account_id, role, contract_id, amount, is_rebill, status)
-      select charge_id, 1, 'sender', 1, 1.00, true, 'pending' from credited)
+    rebilled as ({to_ann.insert("credited")})
     insert into refusal (
       line_id, charge_id, account_id, invoice_id, reason, verdict, credit, refused_at, refused_by)
     values (
@@ -558,11 +562,7 @@ fn NewLine.reprice(self, correction: NewCorrection) -> Sql {
   """
     with old as (update line set status = 'withdrawn' where id = {correction.line_id} returning *),
     corrected as ({correction.insert()})
-    insert into line (
-      charge_id, account_id, role, contract_id, amount, is_rebill, status, priced_grams, replaces)
-    select charge_id, {@account_id}, {@role}, {@contract_id}, {@amount}, {@is_rebill}, 'pending',
-      {@priced_grams}, {@replaces}
-    from old
+    {@insert("old")}
     """
 }
 
@@ -678,18 +678,9 @@ fn restore_with(line_id: Int) -> NewCorrection {
   }
 }
 
-fn NewLine.insert(self, id: Int) -> Sql {
-  """
-    insert into line (
-      id, charge_id, account_id, role, contract_id, amount, is_rebill, status, priced_grams, replaces)
-    values (
-      {id}, 1, {@account_id}, {@role}, {@contract_id}, {@amount}, {@is_rebill}, 'pending',
-      {@priced_grams}, {@replaces})
-    """
-}
-
+// Saves the restore, and adds this line to charge 1 with that id.
 fn NewLine.restore(self, id: Int, correction: NewCorrection) -> Sql {
-  "with added as ({@insert(id)}) {correction.insert()}"
+  "with added as ({@insert(id: id)}) {correction.insert()}"
 }
 
 test "only a void charge is restored, once, with one new line and no credit" {
@@ -702,7 +693,7 @@ test "only a void charge is restored, once, with one new line and no credit" {
 
     (line, good) = (NewLine { ..dry_ice_line(cy, "third_party"), replaces: 1 }, restore_with(2))
     expect_each_breaks([
-      ("charge_has_payer_unless_void_now", line.insert(2)),
+      ("charge_has_payer_unless_void_now", line.insert(id: 2)),
       ("correction_matches_line", restore_with(1).insert()),
       ("correction_matches_line", line.restore(2, restore_with(1))),
       ("correction_matches_line", line.restore(2, NewCorrection { ..good, account_id: ann.id })),
