@@ -6,7 +6,7 @@ import server/scenarios { Reply, wait }
 import server/test_db
 import ./charges
 import ./scene {
-  Customer, acme_and_cobalt, authorize, charge, issue, open_account, refuse, ship, staff,
+  Customer, acme_and_cobalt, authorize, charge, issue, open_account, refuse, ship, staff, time_at,
   with_server,
 }
 
@@ -235,8 +235,6 @@ test "a grant that races a revocation is either ended by it or dated after it" (
 }
 
 // ## Revoking as a parcel is shipped
-
-fn time_at(reply: Reply, path: Str) -> Moment { json.decode<Moment>(reply.json_at(path)) }
 
 test "a parcel that's shipped while a revocation is held up is judged by the recorded times" {
   is_at_commit = each(false, true)

@@ -1,6 +1,8 @@
 import keys { KeyChecks }
 import server/scenarios { wait }
-import ./scene { authorize, change_rates, open_account, post_charge, ship, staff, with_server }
+import ./scene {
+  authorize, change_rates, open_account, post_charge, ship, staff, time_at, with_server,
+}
 
 with scenarios
 with Keys, KeyChecks = scene.fake_keys()
@@ -106,8 +108,8 @@ test "an authorization covers just the parcels that were shipped while it stood"
     _ = cy.holder.delete("/authorizations/{id}")
 
     listed = cy.holder.get("/authorizations")
-    granted_at = json.decode<Moment>(listed.json_at("items.0.granted_at"))
-    revoked_at = json.decode<Moment>(listed.json_at("items.0.revoked_at"))
+    granted_at = time_at(listed, "items.0.granted_at")
+    revoked_at = time_at(listed, "items.0.revoked_at")
     expect not is_covered(ship(ann, named: cy, at: granted_at - 1ms))
     expect is_covered(ship(ann, named: cy, at: granted_at))
     expect is_covered(ship(ann, named: cy, at: revoked_at - 1ms))

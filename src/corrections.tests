@@ -1,8 +1,8 @@
 import keys { KeyChecks }
 import server/scenarios { Reply, day }
 import ./scene {
-  Customer, acme_and_cobalt, charge, correct_duty, history, issue, refuse, restore, reweigh, ship,
-  skip, staff, void, with_server,
+  Customer, acme_and_cobalt, charge, correct_duty, history, issue, refuse, refuse_line, restore,
+  reweigh, ship, skip, staff, time_at, void, with_server,
 }
 
 with scenarios
@@ -23,10 +23,6 @@ fn conflict(reply: Reply) -> Text {
 
 fn lines_of(customer: Customer, invoice_id: Int) -> Reply {
   customer.holder.get("/invoices/{invoice_id}/lines")
-}
-
-fn refuse_line(customer: Customer, line_id: Int) -> Reply {
-  customer.holder.post("/lines/{line_id}/refusal", `{"reason":"Not ours"}`)
 }
 
 // ## Correcting
@@ -72,7 +68,7 @@ test "a line that's corrected while it's pending is never seen by its holder" {
     expect lines.int_at("items.0.description.weight_grams") == 4200
     expect not lines.contains("replaces")
     expect scene.corrections(cobalt.holder).is_empty()
-    expect refuse_line(cobalt, 1).status() == 404
+    expect refuse_line(cobalt.holder, 1).status() == 404
     expect staff().get("/shipments").int_at("items.0.weight_grams") == 2500
 
     // The new weight is the transport charge's alone.
@@ -151,7 +147,7 @@ test "a corrected line can be refused by its own deadline, though the old one wa
     expect sums(cobalt, 1) == ["18.00", "18.00", "0.00"]
     expect scene.seeking_payer("rebilled=false") == [id]
     expect scene.seeking_payer("rebilled=true").is_empty()
-    expect conflict(refuse_line(cobalt, 1)) == "withdrawn"
+    expect conflict(refuse_line(cobalt.holder, 1)) == "withdrawn"
 
     expect issue(cobalt).json_at("total") == "22.00"
     expect refuse(cobalt, id).text_at("verdict") == "upheld"
@@ -234,9 +230,8 @@ test "a void at any age credits the present payer, and leaves an earlier one alo
 
     began = Clock.now()
     trail = void(id)
-    at = trail.json_at("corrections.0.corrected_at")
-    expect began <= json.decode<Moment>(at) <= Clock.now()
-    expect trail.json_at("corrections").replace(at, "0")
+    expect began <= time_at(trail, "corrections.0.corrected_at") <= Clock.now()
+    expect trail.json_at("corrections").replace(trail.json_at("corrections.0.corrected_at"), "0")
       == `[{"id":1,"charge_id":1,"reason":"Never happened","void":true,"restored":false,`
         + `"corrected_at":0,"corrected_by":1,"line_id":2,"account_id":1,"credit":26.00,"invoice_id":2}]`
 
@@ -395,7 +390,7 @@ test "a charge that's restored at any age can be refused by its new invoice's de
     skip(day * 400)
 
     expect restore(id).status() == 201
-    expect conflict(refuse_line(cobalt, 1)) == "withdrawn"
+    expect conflict(refuse_line(cobalt.holder, 1)) == "withdrawn"
     expect issue(cobalt).json_at("total") == "18.00"
     expect refuse(cobalt, id).text_at("verdict") == "upheld"
     for invoice_id in [1, 2] {

@@ -1,6 +1,5 @@
 // The database keeps the rules itself, so that they hold for any route that's added later.
 import error
-import json
 import keys { KeyChecks }
 import sql
 import server/scenarios { wait }
@@ -8,7 +7,8 @@ import server/test_db
 import ./billing { Verdict }
 import ./pricing { Kind, Money, Service }
 import ./scene {
-  Customer, authorize, change_rates, charge, issue, open_account, refuse, ship, with_server,
+  Customer, authorize, change_rates, charge, issue, open_account, refuse, ship, time_at,
+  with_server,
 }
 
 with scenarios
@@ -373,7 +373,7 @@ fn last_moment_refusal(ann: Customer, payer: Customer, verdict: Verdict) -> NewR
     account_id: payer.id,
     invoice_id: invoice.int_at("id"),
     verdict,
-    refused_at: json.decode<Moment>(invoice.json_at("refuse_by")),
+    refused_at: time_at(invoice, "refuse_by"),
     refused_by: payer.id + 1,  // User 1 is the admin.
   }
 }

@@ -5,12 +5,12 @@ import server/db
 import server/row
 import server/scenarios { Reply, wait }
 import server/test_db
-import ./scene { Customer, charge, history, issue, open_account, ship, staff, with_server }
+import ./scene {
+  Customer, charge, history, issue, open_account, refuse_line, ship, staff, with_server,
+}
 
 with scenarios
 with Keys, KeyChecks = scene.fake_keys()
-
-const refusal: Str = `{"reason":"Not ours"}`
 
 test "a line that's refused three times at once, as the sender is invoiced, moves once" {
   with_server(() => {
@@ -19,11 +19,7 @@ test "a line that's refused three times at once, as the sender is invoiced, move
     _ = (issue(cy), charge(ship(ann, named: ann), scene.dry_ice))
 
     statuses = tasks.map_index(4, at => {
-      if at == 1 {
-        issue(ann).status()
-      } else {
-        cy.holder.post("/lines/1/refusal", refusal).status()
-      }
+      if at == 1 { issue(ann).status() } else { refuse_line(cy.holder, 1).status() }
     })
 
     expect statuses[1] == 201 and statuses.sorted() == [201, 201, 409, 409]
@@ -49,13 +45,13 @@ test "a refusal is credited and rebilled once, whatever fails" {
     _ = issue(cy)
 
     holder = cy.holder.with_header("idempotency-key", "k")
-    first_try = with_faults(() => holder.post("/lines/1/refusal", refusal))
+    first_try = with_faults(() => refuse_line(holder, 1))
     if holder.get("/refusals").int_at("items.size") == 0 {
       expect first_try.end is not :status(201)
       expect history(id) == ["{cy.id} third_party 32.00 invoiced"]
     }
 
-    expect holder.post("/lines/1/refusal", refusal).text_at("verdict") == "upheld"
+    expect refuse_line(holder, 1).text_at("verdict") == "upheld"
     expect history(id) == ["{cy.id} third_party 32.00 credited", "{ann.id} sender 12.00 pending"]
     expect scene.balance(cy) == 0
   })
@@ -114,7 +110,7 @@ test "a charge and a rebill that race two invoices each end up on just one" {
     _ = charge(parcel, scene.dry_ice)
 
     replies = simulate(only: [], () => tasks.map_index(4, at => match at {
-      0 => cy.holder.post("/lines/1/refusal", refusal)
+      0 => refuse_line(cy.holder, 1)
       1 => scene.post_charge(parcel, scene.duty)
       else => issue(ann)
     }))
@@ -144,10 +140,7 @@ test "a line that's refused as it's corrected is credited once, and one payer ha
 
     (refused, corrected) = simulate(
       only: [],
-      () => tasks.all(
-        () => cobalt.holder.post("/lines/1/refusal", refusal),
-        () => scene.reweigh(id, 4200),
-      ),
+      () => tasks.all(() => refuse_line(cobalt.holder, 1), () => scene.reweigh(id, 4200)),
     )
 
     expect corrected.status() == 201
@@ -173,10 +166,7 @@ test "a rebill doesn't miss a new weight that left the refuser's price the same"
 
     (refused, corrected) = simulate(
       only: [],
-      () => tasks.all(
-        () => cy.holder.post("/lines/1/refusal", refusal),
-        () => scene.reweigh(id, 4200),
-      ),
+      () => tasks.all(() => refuse_line(cy.holder, 1), () => scene.reweigh(id, 4200)),
     )
 
     expect refused.text_at("verdict") == "upheld" and corrected.status() == 201

@@ -5,7 +5,7 @@ import keys { KeyChecks }
 import sim
 import server/scenarios { Reply, day }
 import ./pricing { Kind, Money, Service }
-import ./scene { Customer, open_account, staff, with_server }
+import ./scene { Customer, open_account, refuse_line, staff, time_at, with_server }
 
 with scenarios
 with Keys, KeyChecks = scene.fake_keys()
@@ -180,8 +180,8 @@ fn Model.history(self, charge: Charge) -> List<Text> {
 // ## Taking a step in both
 
 // Returns a time that the service chose, which has to be during the call.
-fn time_in(reply: Reply, field: Str, began: Moment) -> Moment {
-  time = json.decode<Moment>(reply.json_at(field))
+fn chosen_time(reply: Reply, field: Str, began: Moment) -> Moment {
+  time = time_at(reply, field)
   expect began <= time <= Clock.now()
   time
 }
@@ -193,7 +193,7 @@ fn Model.change_rates(edit self, who: Who, customer: Customer, base: Int, starts
   @contracts.push(Contract {
     who,
     base,
-    starts_at: starts_at else time_in(reply, "starts_at", began),
+    starts_at: starts_at else chosen_time(reply, "starts_at", began),
   })
 }
 
@@ -265,19 +265,19 @@ fn Model.issue(edit self, who: Who, customer: Customer) {
 
   @invoices.push(Invoice {
     who,
-    refuse_by: time_in(reply, "issued_at", began) + day * who.refusal_days,
+    refuse_by: chosen_time(reply, "issued_at", began) + day * who.refusal_days,
   })
 }
 
 fn Model.refuse(edit self, customer: Customer, at: Int) {
   (line, began) = (@lines[at], Clock.now())
-  reply = customer.holder.post("/lines/{at + 1}/refusal", `{"reason":"Not ours"}`)
+  reply = refuse_line(customer.holder, at + 1)
   if line.who.id != customer.id or line.invoice is none {
     expect reply.status() == 404
   } else if line.is_withdrawn {
     expect reply.text_at("code") == "withdrawn"
   } else if line.invoice is some(invoice) and line.verdict is none {
-    verdict = @verdict(line, invoice, time_in(reply, "refused_at", began))
+    verdict = @verdict(line, invoice, chosen_time(reply, "refused_at", began))
     expect reply.text_at("verdict") == verdict
     @lines[at].verdict = verdict
     if verdict == "upheld" { @bill_payer(line.charge) }
@@ -428,7 +428,7 @@ fn Model.compare_books(self, customers: [Customer]) {
     owed = lines.filter(line => line.stands())
     expect shown.json_at("total") == lines.sum(line => line.amount).text()
     expect shown.json_at("balance") == owed.sum(line => line.amount).text()
-    expect json.decode<Moment>(shown.json_at("refuse_by")) == invoice.refuse_by
+    expect time_at(shown, "refuse_by") == invoice.refuse_by
 
     listed = customers[Int(invoice.who)].holder.get("/invoices/{at + 1}/lines").json_at("items")
     positions = List.filled_by(@lines.size, line => line).filter(line => @lines[line].invoice == at)

@@ -1,11 +1,10 @@
-import json
 import keys { KeyChecks }
 import tasks
 import server/scenarios { Reply, day, wait }
 import server/test_db
 import ./scene {
   Customer, authorize, change_rates, charge, history, issue, open_account, refuse, ship, skip,
-  staff, with_server,
+  staff, time_at, with_server,
 }
 
 with scenarios
@@ -115,9 +114,9 @@ test "a line is refused only by its own holder, and only once it's invoiced" {
     expect refuse(cy, id).status() == 404
 
     _ = issue(cy)
-    expect ann.holder.post("/lines/1/refusal", `{"reason":"No"}`).status() == 404
-    expect staff().post("/lines/1/refusal", `{"reason":"No"}`).status() == 403
-    expect cy.holder.post("/lines/1/refusal", `{"reason":"No"}`).status() == 201
+    expect scene.refuse_line(ann.holder, 1).status() == 404
+    expect scene.refuse_line(staff(), 1).status() == 403
+    expect scene.refuse_line(cy.holder, 1).status() == 201
   })
 }
 
@@ -126,7 +125,7 @@ test "a line is refused only by its own holder, and only once it's invoiced" {
 // Invoices Cobalt 18.00 for a parcel of Acme's, and returns the deadline once it's 10 s away.
 fn near_deadline(acme: Customer, cobalt: Customer) -> Moment {
   _ = charge(ship(acme, named: cobalt, grams: 2500))
-  refuse_by = json.decode<Moment>(issue(cobalt).json_at("refuse_by"))
+  refuse_by = time_at(issue(cobalt), "refuse_by")
   skip(refuse_by - 10s - Clock.now())
   refuse_by
 }
@@ -134,7 +133,7 @@ fn near_deadline(acme: Customer, cobalt: Customer) -> Moment {
 // The body comes just after the headers, as many clients send it.
 fn refuse_at(time: Moment, customer: Customer) -> Reply {
   wait(time - Clock.now())
-  customer.holder.with_slow_body(20ms).post("/lines/1/refusal", `{"reason":"Not ours"}`)
+  scene.refuse_line(customer.holder.with_slow_body(20ms), 1)
 }
 
 test "a refusal that arrives in time is upheld, though the database keeps it until too late" {
@@ -148,7 +147,7 @@ test "a refusal that arrives in time is upheld, though the database keeps it unt
     )
 
     expect refusal.text_at("verdict") == "upheld" and refusal.json_at("credit") == "18.00"
-    expect json.decode<Moment>(refusal.json_at("refused_at")) <= refuse_by
+    expect time_at(refusal, "refused_at") <= refuse_by
     expect scene.balance(cobalt) == 0 and history(1)[1] == "{acme.id} sender 26.00 pending"
   })
 }
@@ -183,7 +182,7 @@ test "a refusal is dated and judged as it arrives, whatever it then waits for" {
       () => (refuse_at(sent_at, cobalt), Clock.now()),
     )
 
-    expect sent_at <= json.decode<Moment>(refusal.json_at("refused_at")) <= sent_at + 50ms
+    expect sent_at <= time_at(refusal, "refused_at") <= sent_at + 50ms
     if lead > 0s {
       expect answered_at >= sent_at + delay
       expect refusal.text_at("verdict") == "upheld" and scene.balance(cobalt) == 0

@@ -63,6 +63,13 @@ pub fn with_token(name: Str, token: Str) -> TestClient {
 
 pub fn staff() -> TestClient { with_token("admin", admin_token) }
 
+pub fn time_at(reply: Reply, path: Str) -> Moment { json.decode<Moment>(reply.json_at(path)) }
+
+// Returns the id of each item in a page of a list.
+fn ids_in(listed: Reply) -> List<Int> {
+  List.filled_by(listed.int_at("items.size"), at => listed.int_at("items.{at}.id"))
+}
+
 pub data Customer { id: Int, holder: TestClient }
 
 // Transport costs `base` and `per_kg` a kilogram. Dry ice costs a tenth of `base`.
@@ -166,13 +173,16 @@ pub fn charge(parcel: Int, body: Str = transport) -> Int { post_charge(parcel, b
 
 pub fn issue(customer: Customer) -> Reply { staff().post("/accounts/{customer.id}/invoices", "") }
 
+pub fn refuse_line(client: TestClient, line_id: Int) -> Reply {
+  client.post("/lines/{line_id}/refusal", `{"reason":"Not ours"}`)
+}
+
 // Has the customer refuse its own latest line of the charge.
 pub fn refuse(customer: Customer, charge_id: Int) -> Reply {
   trail = staff().get("/charges/{charge_id}")
   for at in reverse 0..trail.int_at("lines.size") {
     if trail.int_at("lines.{at}.account_id") == customer.id {
-      line_id = trail.int_at("lines.{at}.id")
-      return customer.holder.post("/lines/{line_id}/refusal", `{"reason":"Not ours"}`)
+      return refuse_line(customer.holder, trail.int_at("lines.{at}.id"))
     }
   }
 
@@ -210,14 +220,12 @@ pub fn balance(customer: Customer) -> Money {
 
 // Returns the ids of the charges that are still looking for a payer.
 pub fn seeking_payer(query: Str = "") -> List<Int> {
-  listed = staff().get("/charges/seeking-payer?{query}")
-  List.filled_by(listed.int_at("items.size"), at => listed.int_at("items.{at}.id"))
+  ids_in(staff().get("/charges/seeking-payer?{query}"))
 }
 
 // Returns the ids of the corrections that the client is shown.
 pub fn corrections(client: TestClient, query: Str = "") -> List<Int> {
-  listed = client.get("/corrections?{query}")
-  List.filled_by(listed.int_at("items.size"), at => listed.int_at("items.{at}.id"))
+  ids_in(client.get("/corrections?{query}"))
 }
 
 // Time passes quickest while the server is off.

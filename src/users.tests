@@ -3,7 +3,6 @@ import keys { KeyChecks }
 import sim
 import tasks
 import server/scenarios { Reply, TestClient, anonymous, served_routes, wait }
-import server/test_db
 import ./scene { open_account, staff, with_server, with_token }
 
 with scenarios
@@ -199,15 +198,8 @@ test "a user that the database was still adding isn't saved after its clerk is s
     scene.execute("analyze")
 
     (_, status, _) = tasks.all(
-      () => with db.Pool = db.new_pool(), db.Db = test_db.of_scene() {
-        // This lock holds up Kim's insert, which comes after the check of the token.
-        db.transaction(tx => {
-          until = Clock.now() + 600ms
-          while Clock.now() < until {
-            _ = tx.all<Int>(db.unchecked("select id from account for update"))
-          }
-        })
-      },
+      // This lock holds up Kim's insert, which comes after the check of the token.
+      () => scene.hold("select id from account for update", 600ms),
       () => {
         wait(200ms)
         kim.post("/accounts/{ann.id}/holders", `{"name":"Eve"}`).status()
