@@ -46,7 +46,7 @@ test "a parcel isn't charged twice for one thing" {
   })
 }
 
-// The access test in main.tests can't find a working request for every kind by itself.
+// The test in access.tests can't find a working request for every kind by itself.
 test "a holder can't record a charge of any kind, even on its own parcel" {
   with_server(() => {
     ann = open_account("ann")

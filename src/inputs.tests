@@ -2,10 +2,12 @@ import json
 import keys { KeyChecks }
 import sim
 import server/scenarios { Reply, anonymous, served_routes }
-import ./scene { Customer, open_account, staff, with_server }
+import ./scene { Customer, charge, issue, open_account, ship, staff, with_server }
 
 with scenarios
 with Keys, KeyChecks = scene.fake_keys()
+
+// ## Names
 
 table Named | path: Str             | list: Str {
   account   | "/accounts"           | "/accounts"
@@ -97,14 +99,48 @@ test "every route saves just the names that the type allows, unchanged" (
   })
 }
 
+// ## Limits
+// test/largest.py sends the largest values that are allowed.
+
+test "a value just past a limit is refused" {
+  with_server(() => {
+    ann = open_account("ann", refusal_days: 3650)
+    _ = (charge(ship(ann, named: ann)), issue(ann))
+
+    rates = ann.holder.get("/contracts").json_at("items.0.rates")
+    account = `{"name":"Bo","refusal_days":7,"rates":` + rates + "\}"
+    waybill = `{"tracking_number":"A1","sender_id":1,"weight_grams":900}`
+    limits: List<(Text, Text, Text, List<Text>)> = [
+      ("/accounts", account, "Bo", ["", "x".repeat(201)]),
+      ("/accounts", account, "7", ["0", "3651"]),
+      ("/accounts", account, "10.00", ["-0.01", "100000.01"]),
+      ("/shipments", waybill, "900", ["0", "5000001"]),
+      ("/shipments", waybill, "A1", ["", "A".repeat(41)]),
+    ]
+
+    for (path, body, good, bad_values) in limits {
+      for bad in bad_values {
+        expect staff().post(path, body.replace(good, bad)).status() == 400
+      }
+    }
+
+    expect staff().post("/accounts", account.replace("10.00", "10.005")).status() == 400
+    expect staff().post("/accounts", account).status() == 201
+    expect staff().post("/shipments", waybill).status() == 201
+
+    for (size, status) in [(0, 400), (2001, 400), (2000, 201)] {
+      refusal = json.object().put("reason", "x".repeat(size)).finish()
+      expect ann.holder.post("/lines/1/refusal", refusal).status() == status
+    }
+  })
+}
+
 // ## Queries
 
 // Gives Acme and Cobalt an invoice each, and returns Cobalt.
 fn invoice_both() -> Customer {
   (acme, cobalt) = scene.acme_and_cobalt()
-  for payer in [acme, cobalt] {
-    _ = (scene.charge(scene.ship(acme, named: payer)), scene.issue(payer))
-  }
+  for payer in [acme, cobalt] { _ = (charge(ship(acme, named: payer)), issue(payer)) }
 
   cobalt
 }
@@ -176,7 +212,7 @@ test "every list applies its own filters, and refuses any other or an empty one"
   with_server(() => {
     cobalt = invoice_both()
     _ = (scene.authorize(cobalt, :duty), scene.refuse(cobalt, 2), scene.void(2))
-    _ = scene.charge(1, scene.duty)
+    _ = charge(1, scene.duty)
 
     var lists = 0
     for (method, pattern) in served_routes() {

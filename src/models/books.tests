@@ -1,11 +1,11 @@
-// Takes generated steps in the service and in a plain model, and compares them. The model is
-// written from README.md and NOTES.md, and calls none of the service's code.
+// Takes generated steps in the service and in a plain model of its books, and compares them. The
+// model follows README.md and NOTES.md, and shares no code with the service or with payers.tests.
 import json { Json }
 import keys { KeyChecks }
 import sim
 import server/scenarios { Reply, day }
-import ./pricing { Kind, Money, Service }
-import ./scene { Customer, open_account, refuse_line, staff, time_at, with_server }
+import /src/pricing { Kind, Money, Service }
+import /src/scene { Customer, open_account, refuse_line, staff, time_at, with_server }
 
 with scenarios
 with Keys, KeyChecks = scene.fake_keys()
