@@ -19,14 +19,6 @@ pub Service is Row
 
 pub type Item = transport | duty(DutyPaid) | handling(Service)
 
-pub fn Item.kind(self) -> Kind {
-  match self {
-    :transport => :transport
-    :duty(_) => :duty
-    :handling(_) => :handling
-  }
-}
-
 pub data Rates is Json, Row {
   transport_base: Rate,
   transport_per_kg: Rate,
