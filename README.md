@@ -1,38 +1,44 @@
 # Refused Freight Charges
 
-An air parcel carrier's billing service: an HTTP API on Postgres, written in Stet. A parcel's
-transport, duty and special handling can each be billed to its sender, its receiver or a third party.
-When a holder refuses a line that it never authorized, the service credits that invoice and reprices
-the charge for the next responsible party. Staff can correct a charge, void it or restore it.
-NOTES.md has the rules, and what was decided where the spec is silent.
+This is the billing service of an air parcel carrier. A parcel's transport, duty and special handling can
+each be billed to its sender, its receiver or a third party. When an account's holder refuses a line that it
+never authorized, the service credits that invoice and bills the next responsible party at its own rates.
+Staff can see every charge that's still looking for a payer, and can correct, void or restore a charge.
 
-## Running it
-Postgres 14 or later has to be installed.
+It's an HTTP API, written in Stet, that keeps its data in Postgres. NOTES.md has the rules that must always
+hold, and what was decided where SPEC.md is silent.
 
-    export ADMIN_TOKEN=$(openssl rand -hex 16)
-    stet run
+## Try it
+You need Stet, Postgres 14 or later, and curl. This starts the service at http://127.0.0.1:8080, on a
+development database that it creates:
 
-That serves http://127.0.0.1:8080 on a development database. A built program takes its database from
-`DATABASE_URL`, its address from `HOST` and `PORT`, and the names that it answers to from `HOSTS`.
-Several copies can share a database. Keep their clocks in step, since one copy's times are compared with
-another's. Stop any that are from before restores when you upgrade, since
-they'd misread a restored charge, or leave credits off invoices. Such a build won't start again on the upgraded database.
+    ADMIN_TOKEN=just-for-this-example stet run
 
-In this example, run with the same `ADMIN_TOKEN` on an empty database, Acme ships a parcel on Cobalt's
-account without asking:
+In the example, Acme ships a parcel on Cobalt's account without asking, and Cobalt refuses to pay. Run it in
+a second terminal once the service is listening. It takes the ids to start at 1, so it needs a new database.
 
-    post() { curl -s "127.0.0.1:8080$2" -H "Authorization: Bearer $1" --json "$3"; }
+    admin=just-for-this-example
+    call() { curl -s -w '\n' "127.0.0.1:8080$2" -H "Authorization: Bearer $1" "${@:3}"; }
+    post() { call "$1" "$2" -H 'Content-Type: application/json' -d "$3"; }
+
     fees='"transport_per_kg":2,"dangerous_goods":40,"dry_ice":5,"oversize":30,"saturday_delivery":16'
-    post $ADMIN_TOKEN /accounts '{"name":"Acme","rates":{"transport_base":20,'$fees'}}'
-    post $ADMIN_TOKEN /accounts '{"name":"Cobalt","rates":{"transport_base":12,'$fees'}}'
-    cobalt=$(post $ADMIN_TOKEN /accounts/2/holders '{"name":"Cy"}' | sed 's/.*"token":"\([^"]*\)".*/\1/')
-    post $ADMIN_TOKEN /shipments '{"tracking_number":"AW1","sender_id":1,"weight_grams":2500,"bill_to":{"transport":2}}'
-    post $ADMIN_TOKEN /shipments/1/charges '{"kind":"transport"}'
-    post $ADMIN_TOKEN /accounts/2/invoices ''
-    post $cobalt /lines/1/refusal '{"reason":"Not our parcel"}'
-    curl -s 127.0.0.1:8080/charges/seeking-payer -H "Authorization: Bearer $ADMIN_TOKEN"
+    post $admin /accounts '{"name":"Acme","rates":{"transport_base":20,'$fees'}}'
+    post $admin /accounts '{"name":"Cobalt","rates":{"transport_base":12,'$fees'}}'
+    cobalt=$(post $admin /accounts/2/holders '{"name":"Cy"}' | sed 's/.*"token":"\([^"]*\)".*/\1/')
 
-Cobalt's 18.00 is credited, and 26.00 waits for Acme's next invoice.
+    post $admin /shipments '{"tracking_number":"AW1","sender_id":1,"weight_grams":2500,"bill_to":{"transport":2}}'
+    post $admin /shipments/1/charges '{"kind":"transport"}'
+    post $admin /accounts/2/invoices '{}'
+    post $cobalt /lines/1/refusal '{"reason":"Not our parcel"}'
+    call $cobalt /invoices/1
+    call $admin /charges/seeking-payer
+
+It prints eight replies, one to a line. The first four are the two accounts, the parcel and its charge. Then:
+- Cobalt's invoice has `"total":18.00`, which is its base of 12.00 and 2.00 for each of three kilograms begun.
+- The refusal has `"verdict":"upheld"` and `"credit":18.00`.
+- The same invoice now has `"credited":18.00` and `"balance":0.00`.
+- The staff's list has the charge with two `lines`. Cobalt's is `credited`, and Acme's is `pending` with
+  `"amount":26.00`, which is the price under Acme's own contract. That waits for Acme's next invoice.
 
 ## The API
 Callers are the carrier's *staff*, or *holders* who act for one account. A charge has a *line* for each
@@ -40,9 +46,16 @@ account that it has been billed to, which is `pending`, then `invoiced`, and `cr
 is upheld, or `withdrawn` by a correction or a void. Transport costs the contract's base plus its rate
 for each kilogram begun, and handling a flat fee for the service. Fields marked `?` are optional.
 
+Each request sends its caller's token as `Authorization: Bearer TOKEN`. The first member of staff is the
+admin, whose token is the setting `ADMIN_TOKEN`.
+
+A charge goes first to the account that the waybill names for its kind, then to the receiver, and last to
+the sender. The receiver only gets that turn for duty, or for a charge that it authorized. A refusal is
+`upheld` unless the line is the sender's (`last_resort`), the account had `authorized` it, or it's `too_late`.
+
 | For staff | |
 |-|-|
-| `POST /accounts` | `name`, `rates` as above, `refusal_days?` |
+| `POST /accounts` | `name`, `rates` as in the example, `refusal_days?` |
 | `POST /accounts/:id/contracts` | New `rates`, from `starts_at?` or now |
 | `POST /staff`, `POST /accounts/:id/holders` | `name`. Replies with the user's `token` |
 | `GET /users` | Each has `revoked`, and the id of the staff user that it was `added_by`. That's left out for the admin, and for users from before it was recorded. Filter by `added_by` |
@@ -81,23 +94,12 @@ the first page. A parameter that isn't one of those or of the list's own filters
 Send an `idempotency-key` header to make a write safe to retry. Times are RFC 3339.
 
 `GET /healthz` needs no token. It gives 200 `ok`, or 503 within 5 s of losing the database and until that's back.
-It makes a connection of its own each time, so leave Postgres four to spare for each copy, beyond its pool of 16.
-
-### Limits that staff should know
-- **A mistyped sender, payer or number of days to refuse can't be put right,** and nor can a rate for parcels
-  that have already been shipped. Check them before you send them.
-- **Duty under another customs entry, or on another parcel, is a separate charge,** with its own refusals. So one
-  entry can be billed on two parcels, and duty that's recorded again can go to an account that refused it before.
-- **Many full invoices at once may get 503.** They're safe to send again.
-- **Paging may miss a row that's saved after the first page is read.**
 
 ### When a refusal is in time
 Its `refused_at` is when the service received it, and its verdict follows from that. Time that it then
-spends waiting, for the database or for other work, doesn't count against the holder. But:
-- One that's still arriving at the deadline may get either verdict.
-- One that fails and is sent again is dated afresh. It fails if it waits for 30 s, or if a copy has no room
-  for another request. That takes about a third as many as the copy may open files (`ulimit -Hn`).
-- If a line is refused again while the first refusal is still waiting, whichever is saved first counts.
+spends waiting, for the database or for other work, doesn't count against the holder. But one that's still
+arriving at the deadline may get either verdict. And one that fails and is sent again is dated afresh. It
+fails if it waits for 30 s, or if the service has no room for it.
 
 ### When a revocation takes effect
 Its `revoked_at` lies between the sending of the revocation and its answer. The grant covers the parcels that
@@ -125,36 +127,59 @@ withdrew an invoiced line. If a line's account was invoiced for that charge befo
 id of the latest such line. An invoice's transport line shows the weight that it was priced by, and the
 waybill keeps the declared one.
 
+## Limits that staff should know
+- **A mistyped sender, payer or number of days to refuse can't be put right,** and nor can a rate for parcels
+  that have already been shipped. Check them before you send them.
+- **Duty under another customs entry, or on another parcel, is a separate charge,** with its own refusals. So one
+  entry can be billed on two parcels, and duty that's recorded again can go to an account that refused it before.
+- **Many full invoices at once may get 503.** They're safe to send again.
+- **A copy of the service that has no room for a request answers 503 at once,** and doesn't queue it. It has
+  room for about a third as many requests as it may open files (`ulimit -Hn`).
+- **If two refusals of a line are both waiting, the first to be saved counts,** even if it's the later one.
+- **Routes other than lists and invoicing ignore an unknown query parameter,** so `?dry_run=true` doesn't
+  stop a void.
+- **Paging may miss a row that's saved after the first page is read.**
+
+## Running it for real
+`stet release` builds the program. It takes its database from `DATABASE_URL`, its address from `HOST` and
+`PORT`, and the names that it answers to from `HOSTS`. Give it an `ADMIN_TOKEN` of at least 16 bytes that
+nobody could guess, such as one from `openssl rand -hex 16`.
+
+Several copies can share a database, but no other program should write to it. Keep their clocks in step, since
+one copy's times are compared with another's. Each has a pool of 16 connections, and needs up to four more for
+its health checks.
+
+The program upgrades its database as it starts. Stop any copies from before restores were added, since they'd
+misread a restored charge, or leave credits off invoices. Such a build won't start again on the upgraded database.
+
 ## What's proved, checked and tested
-**Proved,** in src/billing.stet, src/pricing.stet, src/ledger.stet, src/refusals.stet, src/corrections.stet
-and src/shipments.stet:
-- **Who pays.** It's the account that the waybill names, then the receiver, then the sender. The receiver only
-  gets that turn for duty, or for a charge that it authorized. Anyone whose refusal was upheld is passed over.
-  The line's role is the payer's part in the parcel.
-- **How much.** Duty is exactly what was paid, transport the base plus each kilogram begun, and handling
-  its service's fee. The rates are the payer's, and a refuser's make no difference.
-- Those two decisions use the waybill's parties, the charge's kind and service, and the duty or weight as
-  last corrected.
-- **Refusals.** One is upheld exactly when the time noted for its arrival is no later than the deadline, and
-  the line is neither the sender's nor authorized. Noting that time is only tested. Any other verdict gives
-  a true reason. A sender is never released, so there's always a next payer.
-- A charge is sent on to the next payer exactly when a refusal is upheld. A withdrawn line gets no verdict.
-- **Corrections.** The new figure is priced for the present payer. If the price is the same, the line stays.
-  If not, it's withdrawn, and one line is added for the same account at the new price.
-- **Restores.** One only goes ahead if the charge's last line is withdrawn. It adds one line, for that line's
-  account, priced at the latest figure.
-- **Ship times.** A waybill's `shipped_at` is only accepted if it's in the last 180 days, and no such time is
-  refused as too old or not yet shipped.
+`stet prove` runs the proofs, and `stet test --scripts` runs the tests.
 
-The proofs take it on trust that the right facts are looked up, and that each decision is saved as it was
-made. These aren't proved, but Postgres checks them:
-- finding each party's contract and authorization, and whose refusals were upheld, and handing those to
-  the decisions above;
-- finding a charge's lines and corrections, and a line's deadline;
-- the lines and verdicts that are saved, every credit, and voids;
-- that a restore leaves invoices and credits alone.
+### What's proved
+- **The right party pays.** It's the account that the waybill names, then a responsible receiver, then the
+  sender. Anyone whose refusal was upheld is passed over. The line's role is the payer's part in the parcel.
+- **The price is right.** Duty is exactly what was paid, transport is the base plus each kilogram begun, and
+  handling is its service's fee. The rates are the payer's, and a refuser's make no difference.
+- **Those two decisions use the right charge.** They're given the waybill's parties, the charge's kind and
+  service, and the duty or weight as last corrected. A void or a restore doesn't change that figure.
+- **A refusal is upheld exactly when it should be.** The time noted for its arrival has to be no later than
+  the deadline, and the line neither the sender's nor authorized. Any other verdict gives a true reason, and a
+  withdrawn line gets none.
+- **A charge moves on exactly when a refusal is upheld.** A sender is never released, so there's always a next
+  payer.
+- **A correction keeps the payer.** The new figure is priced for that account. If the price is the same, the
+  line stays. If not, it's withdrawn, and one line is added at the new price.
+- **A restore bills once.** It only goes ahead if the charge's last line is withdrawn, and adds one line for
+  that line's account, priced at the latest figure.
+- **A waybill's `shipped_at` is only accepted if it's in the last 180 days,** and no such time is refused as too
+  old or not yet shipped.
 
-**Checked by Postgres,** in src/database/, whichever program writes:
+The proofs can't see into SQL. They take it on trust that the right contracts, authorizations, lines, corrections
+and deadlines are found and handed to those decisions, and that each decision is saved as it was made. Nor do they
+cover credits or voids. Postgres checks the outcome of all that.
+
+### What Postgres checks
+These rules are in src/database/, and hold whichever program writes.
 - A charge has exactly one pending or invoiced line, or none if it's void. That's on at most one invoice,
   and an account never has two lines for a charge, apart from withdrawn ones. A duty charge's newest line
   equals the latest duty paid, and an invoice adds up and has only its own account's lines.
@@ -177,26 +202,14 @@ made. These aren't proved, but Postgres checks them:
 
 Postgres otherwise takes the times in a new row or a revocation on trust, so only the service stops backdating.
 It also takes a rate, a weight or a change to an account's days to refuse as given.
-The checks on a *new* row weren't run on those saved before their migrations.
+The checks on a *new* row weren't run on those saved before the check was added, so an older line that was saved
+as authorized stays so.
 
-**Only tested:** the rest, including that valid requests are accepted, the times that are recorded, the
-replies and balances, the staff's list, the limits on input, and who may see and do what. The tests:
-- try to break the database's rules behind the server's back, and search for a request that gets a 500;
-- compare the service with plain models, on 108 kinds of charge, and on generated runs that mix charges,
-  invoices, refusals, corrections, voids and restores with new contracts, revocations and missed deadlines;
-- revoke among generated grants, billing a parcel from before and one from after, and race a revocation
-  with a like grant, and with each way of billing, held up at generated points;
-- hold a refusal up at each step from its token to its commit, and behind 900 other requests;
-- send every list other lists' filters and empty ones, and ask for invoices with generated bodies and queries;
-- ask the health check while the database is stopped, silent or busy, and during a full invoice;
-- race callers and two real copies, and inject crashes and lost replies into recording a charge, issuing
-  an invoice, refusing a line, and correcting or restoring a charge;
-- race a correction with a refusal, an invoice, a void and another correction, and a restore with an
-  invoice, a void, a correction and another restore;
-- call every route as another customer, and check that no reply to a charge's later payers depends on who
-  refused it first, or at what rates, and that its other payers can't see a correction's reason, or a figure
-  that a later one overtook, and that no holder can see a restore's reason;
-- revoke a token in the middle of a request to every route, and repeat every write that a holder can make;
-- compare the list of users with who added each and whose token works, on generated runs, and dismiss a
-  clerk who is still adding users;
-- count the rows that billing a charge reads, beside thousands that don't concern it.
+### What's only tested
+The rest is only tested. That includes that valid requests are accepted, the times that are recorded, the
+replies and balances, the staff's list, the limits on input, the health check, and who may see and do what.
+
+Most tests run the real service beside Postgres, on a simulated clock and network. They compare it with two plain
+models, race its callers, crash it in the middle of writes, call every route as another customer, and try to break
+the database's rules behind its back. The scripts in test/ run the built program as two copies, under a crowd of
+requests, and with the largest input.

@@ -1,5 +1,5 @@
 // An air parcel carrier's billing service. Any number of copies can share the database.
-// NOTES.md has the rules that must always hold, and README.md says what keeps each of them.
+// NOTES.md has the rules that must always hold, and README.md says how they're checked.
 
 import cores
 import keys
