@@ -28,7 +28,7 @@ pub fn SavedChange.change(self) -> Change {
 
 // ## Its latest figure
 
-// `saved` has all of the charge's changes, oldest first.
+// `saved` has the charge's changes, oldest first.
 pub fn latest_figure(charge: Charge, shipment: Shipment, saved: [SavedChange]) -> Figure {
   // It's the last figure that staff gave, or else what the charge and its waybill say.
   claim every at in 0..saved.size {
@@ -60,9 +60,8 @@ spec fn has_no_figure(saved: [SavedChange]) -> Bool {
 // A live charge has its present payer's line, and a void one the line that the void withdrew.
 pub type Status = live(Line) | void(Line)
 
-// `lines` has all of the charge's, oldest first. An upheld refusal or a new price follows the line
-// that it ends with another, and only a void doesn't.
-pub fn status(lines: [Line]) -> Status {
-  last = lines.last() else panic("a charge is recorded with its first line")
-  if last.status == :withdrawn { :void(last) } else { :live(last) }
+// An upheld refusal or a new price follows the line that it ends with another, and only a void
+// doesn't. So a charge's last line says which it is.
+pub fn status(last_line: Line) -> Status {
+  if last_line.status == :withdrawn { :void(last_line) } else { :live(last_line) }
 }

@@ -88,7 +88,7 @@ fn restore_charge(staff: Staff, edit tx: Tx, id: ChargeId, new: JustReason) -> C
   // A charge is only billed again if its last line was withdrawn, and then from that line.
   claim if succeeds { ledger.reinstate.calls.size == 1 }
   claim before ledger.reinstate(_, from, _) {
-    from.status == :withdrawn and any Tx.all<Line> returned found { found.last() == some(from) }
+    from.status == :withdrawn and any Tx.one<Line> returned some(last_line) { from == last_line }
   }
 
   charge = error.found(tx.find<Charge>(access.charges(staff), id))
@@ -118,9 +118,13 @@ fn record(staff: Staff, edit tx: Tx, line: Line, reason: Str, change: Change, wi
 }
 
 fn status_of(staff: Staff, edit tx: Tx, id: ChargeId) -> Status {
-  charge_state.status(
-    tx.all<Line>("select * from {access.lines(staff)} where charge_id = {id} order by id")
-  )
+  // With `=`, Postgres would drop charge_id from the order, and could walk the whole table by id.
+  last_line = tx.one<Line>("""
+    select * from {access.lines(staff)} where charge_id between {id} and {id}
+    order by charge_id desc, id desc limit 1
+    """)
+    else panic("a charge is recorded with its first line")
+  charge_state.status(last_line)
 }
 
 fn present_line(staff: Staff, edit tx: Tx, id: ChargeId) -> Line {

@@ -130,9 +130,11 @@ fn look_up(edit tx: Tx, charge: Charge) -> Basis {
 
   books = access.books()
   shipment = row.required(tx.find<Shipment>(books.shipments(), charge.shipment_id))
+
+  // Reading those that have no figure would only cost time.
   changes = tx.all<SavedChange>("""
     select void, restored, duty_paid, weight_grams from {books.corrections()}
-    where charge_id = {charge.id} order by id
+    where charge_id = {charge.id} and num_nonnulls(duty_paid, weight_grams) > 0 order by id
     """)
   Basis { charge, shipment, figure: charge_state.latest_figure(charge, shipment, changes) }
 }

@@ -61,13 +61,14 @@ fn Records.trail(self, charge: Charge) -> Trail {
   shipment = @shipments.first_where(parcel => parcel.id == charge.shipment_id)
     else panic("a foreign key gives each charge a shipment")
   lines = @lines.filter(line => line.charge_id == charge.id)
+  last_line = lines.last() else panic("a charge is recorded with its first line")
   corrections = @corrections.filter(correction => correction.charge_id == charge.id)
   changes = corrections.map(correction => correction.change.value)
   figure = charge_state.latest_figure(charge, shipment, changes)
   Trail {
     charge: format.Flat(Charge { ..charge, duty_paid: figure.duty_paid }),
     weight_grams: figure.weight_grams,
-    void: charge_state.status(lines) is :void(_),
+    void: charge_state.status(last_line) is :void(_),
     shipment,
     lines,
     refusals: @refusals.filter(refusal => refusal.charge_id == charge.id),
