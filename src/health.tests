@@ -1,3 +1,4 @@
+// `GET /healthz` follows the database, and nothing else.
 import keys { KeyChecks }
 import sql
 import tasks

@@ -5,6 +5,7 @@ import cores
 import keys
 import settings
 import system
+import tasks
 import server/config
 import server/db { Db }
 import server/http
@@ -15,7 +16,6 @@ import ./charges
 import ./contracts
 import ./corrections
 import ./database
-import ./health
 import ./invoices
 import ./refusals
 import ./shipments
@@ -33,6 +33,16 @@ fn add_routes(edit router: http.Router<Requester>) {
   refusals.add_routes(edit router)
   corrections.add_routes(edit router)
   worklist.add_routes(edit router)
+}
+
+// This makes a connection of its own, so it doesn't wait behind requests, or have to try each of
+// theirs after a failover. The library reuses its answer for 250 ms.
+fn can_reach(opened: db.Database) -> Bool {
+  with db.Pool = db.new_pool(), Db = opened {
+    _ = tasks.limit_waits(3s, () => db.one<Int>("select 1")) catch _ { return false }
+  }
+
+  true
 }
 
 // HOSTS lists the names that the server answers to, and DATABASE_URL names the database.
@@ -79,7 +89,7 @@ pub fn main() {
         http.json_errors,
         router => {
           add_routes(edit router)
-          router.health("/healthz", () => health.can_reach(opened))
+          router.health("/healthz", () => can_reach(opened))
         },
       )
     }
